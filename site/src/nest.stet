@@ -1,0 +1,63 @@
+// The twigs in the mailbox, and which is on top wherever two of them cross.
+import ./crossing { Crossing, Pair, crossings_along, find_crossings }
+import ./holding { Pass, Weave }
+import ./twig { Pose, Twig }
+
+// A crossing's first twig is on top if its pair is in `raised`, and otherwise its second is. So
+// there's no way to write down a crossing that has both on top, or neither.
+pub type Nest { pub readonly twigs: List<Twig>, pub readonly raised: Set<Pair> }
+  claim every id, twig in @twigs { twig.id == id }
+
+// This numbers the twigs from 0.
+pub fn Nest.new(twigs: [Twig], raised: [Pair]) -> Nest {
+  Nest { twigs: List.filled_by(twigs.size, id => Twig { ..twigs[id], id }), raised: Set.of(raised) }
+}
+
+pub fn Nest.crossings(self) -> List<Crossing> { find_crossings(@twigs.map(twig => twig.arc())) }
+
+pub fn Nest.top(self, pair: Pair) -> Int {
+  if @raised.has(pair) { pair.first } else { pair.second }
+}
+
+// A crossing as one of its twigs meets it.
+pub fn Nest.pass(self, twig: Int, pair: Pair) -> Pass {
+  Pass { other: pair.other(twig), is_over: @top(pair) == twig }
+}
+
+pub proof fn exactly_one_twig_is_on_top(nest: Nest, pair: Pair) {
+  claim nest.pass(pair.first, pair).is_over != nest.pass(pair.second, pair).is_over
+  claim nest.pass(pair.first, pair).other == pair.second
+  claim nest.pass(pair.second, pair).other == pair.first
+}
+
+pub fn Nest.weave(self) -> Weave {
+  claim result.size == @twigs.size
+  claim every twig, passes in result {
+    passes == crossings_along(@crossings(), twig).map(crossing => @pass(twig, crossing.pair))
+  }
+
+  crossings = @crossings()
+  List.filled_by(@twigs.size, twig => {
+    crossings_along(crossings, twig).map(crossing => @pass(twig, crossing.pair))
+  })
+}
+
+// Swaps over for under at one crossing.
+pub fn Nest.flip(edit self, pair: Pair) {
+  claim every other: Pair { (@top(other) != (old self).top(other)) == (other == pair) }
+  claim identical(@twigs, old @twigs)
+
+  if @raised.has(pair) { @raised.swap_remove(pair) } else { @raised.add(pair) }
+}
+
+// Moves a twig. The crossings that it had stay as they were, and it lies on top at any new ones.
+pub fn Nest.move(edit self, twig: Int, pose: Pose) {
+  require 0 <= twig < @twigs.size
+
+  before = Set.of(@crossings().map(crossing => crossing.pair))
+  @twigs[twig].pose = pose
+  after = @crossings().map(crossing => crossing.pair)
+  @raised = Set.of(after.filter(pair => {
+    if before.has(pair) { @raised.has(pair) } else { pair.first == twig }
+  }))
+}

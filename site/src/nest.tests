@@ -1,0 +1,43 @@
+import ./samples { basket }
+
+// Writes a twig's passes as "o3 u4", for over twig 3 and then under twig 4.
+fn passes(nest: Nest, twig: Int) -> Text {
+  nest.weave()[twig].map(pass => "{if pass.is_over { "o" } else { "u" }}{pass.other}").join(" ")
+}
+
+test "a twig meets its crossings in order along it, and not in the order that twigs were laid" {
+  nest = basket([-50, 0, 50], [60, -60, 0])
+  expect passes(nest, 0) == "u4 o5 o3"
+  expect passes(nest, 3) == "u0 o1 u2"
+}
+
+test "a flip changes one crossing, as both of its twigs see it" {
+  var nest = basket([-50, 0, 50], [-50, 0, 50])
+  nest.flip(Pair { first: 0, second: 4 })
+  expect passes(nest, 0) == "o3 o4 o5"
+  expect passes(nest, 4) == "u0 u1 o2"
+}
+
+test "a twig that slides stays woven" {
+  var nest = basket([-50, 0, 50], [-50, 0, 50])
+  nest.move(4, Pose { x: 20, y: 30, heading: 95 })
+  expect passes(nest, 4) == "o0 u1 o2"
+}
+
+test "a twig that's taken out and laid back lies on top" {
+  twig = each(1, 4)
+  var nest = basket([-50, 0, 50], [-50, 0, 50])
+  home = nest.twigs[twig].pose
+  nest.move(twig, Pose { x: 500, y: 0, heading: 90 })
+  expect passes(nest, twig) == ""
+  nest.move(twig, home)
+  expect passes(nest, twig) == if twig == 1 { "o3 o4 o5" } else { "o0 o1 o2" }
+}
+
+test "two bowed twigs have two crossings, which flip separately" {
+  bowed = Twig { id: 0, length: 400, bend: 120, pose: Pose { x: 0, y: -30, heading: 0 } }
+  var nest = Nest([bowed, Twig { ..bowed, pose: Pose { x: 0, y: 30, heading: 180 } }], [])
+  expect passes(nest, 0) == "o1 u1"
+  nest.flip(Pair { first: 0, second: 1 })
+  expect passes(nest, 0) == "o1 o1" and passes(nest, 1) == "u0 u0"
+}
