@@ -1,4 +1,6 @@
-// Nests that are simple enough to work out by hand.
+// Nests for the other tests to use.
+import random
+import ./crossing { Pair }
 import ./nest { Nest }
 import ./twig { Length, Pose, Twig }
 
@@ -22,4 +24,21 @@ pub fn woven(twigs: [Twig]) -> Nest {
   Nest(twigs, pairs.filter(pair => {
     ((pair.first + pair.second) % 2 == 1) == (pair.first < pair.second)
   }))
+}
+
+// Twigs that are thrown down at random. They have few poses and shapes to choose from, so that
+// many run through one point or lie along one another.
+pub fn heap(seed: u32) -> Nest {
+  var rng = random.new(seed), twigs = List<Twig>()
+  for id in 0..3 + rng.below(8) {
+    pose = Pose { x: 70 * rng.below(3) - 70, y: 70 * rng.below(3) - 70, heading: 45 * rng.below(8) }
+    twigs.push(Twig { id, length: 280 + 140 * rng.below(2), bend: 20 + 60 * rng.below(3), pose })
+  }
+
+  var raised = List<Pair>()
+  for found in Nest(twigs, []).crossings() {
+    if rng.chance(0.5) { raised.push(found.pair) }
+  }
+
+  Nest(twigs, raised)
 }

@@ -1,0 +1,85 @@
+// The egg test. An egg may roll anywhere on the mat, so no hole may be wide enough to drop it. It
+// may be laid anywhere in a ring round the floor's middle, so the mat has to cover that ring.
+import ./arc { Arc }
+import ./mesh { Mesh }
+import ./outline { Outline }
+import ./twig { Twig, thickness }
+import ./vector { Vector }
+
+// An egg slips through end first, so only its width matters.
+pub const egg_radius = 35.0
+
+// A hole that's wider than an egg by less than this may be taken for a safe one.
+const precision = 0.25
+
+pub data Hole {
+  outline: Outline,
+  drop: Vector?,  // This is where an egg would fall through, if there's room for one.
+}
+
+pub type Verdict = no_mat | wide_holes(count: Int) | ring_uncovered | safe
+
+pub data EggTest { holes: List<Hole>, rims: List<Outline>, verdict: Verdict }
+
+pub fn test_egg(mat: [Twig], ring: F64) -> EggTest {
+  claim if result.verdict is :safe {
+    not mat.is_empty()
+      and result.holes.all(hole => hole.drop is none)
+      and result.rims.any(rim => covers(rim, ring))
+  }
+
+  arcs = mat.map(twig => twig.arc())
+  found = Mesh.of(arcs)
+  holes = found.holes.map(outline => Hole { outline, drop: find_drop(outline, arcs) })
+  wide = holes.count(hole => hole.drop is not none)
+  verdict: Verdict = if mat.is_empty() {
+    :no_mat
+  } else if wide > 0 {
+    :wide_holes(wide)
+  } else if found.rims.any(rim => covers(rim, ring)) {
+    :safe
+  } else {
+    :ring_uncovered
+  }
+
+  EggTest { holes, rims: found.rims, verdict }
+}
+
+fn covers(rim: Outline, ring: F64) -> Bool {
+  rim.contains(Vector {}) and rim.nearest_to(Vector {}).length() + thickness / 2.0 >= ring
+}
+
+// Finds the roomiest point of a hole, if an egg fits there. It cuts the hole into ever smaller
+// squares, and gives up on each square as soon as no point in it could be roomy enough.
+fn find_drop(hole: Outline, arcs: [Arc]) -> Vector? {
+  var squares: List<Vector> = [hole.middle()], half_side = hole.reach()
+  var best: Vector? = none, wanted = egg_radius
+  if half_side < egg_radius { return none }
+
+  while not squares.is_empty() and half_side > precision / 8.0 {
+    var smaller = List<Vector>()
+    for center in squares {
+      room = if hole.contains(center) { room_at(center, arcs) } else { 0.0 }
+      if room >= wanted { (best, wanted) = (some(center), room + 0.5) }
+
+      // No point of a square is more than 1.5 half sides from its center.
+      if room + 1.5 * half_side >= wanted { smaller.extend(quarters(center, half_side / 2.0)) }
+    }
+
+    (squares, half_side) = (smaller, half_side / 2.0)
+  }
+
+  best
+}
+
+fn quarters(center: Vector, step: F64) -> [Vector; 4] {
+  aslant = Vector { x: step, y: -step }
+  [center + step, center - step, center + aslant, center - aslant]
+}
+
+// The radius of the widest egg that could pass this point without touching a twig.
+pub fn room_at(point: Vector, arcs: [Arc]) -> F64 {
+  var nearest = F64.infinity()
+  for line in arcs { nearest = min(nearest, line.distance_to(point)) }
+  nearest - thickness / 2.0
+}

@@ -1,0 +1,58 @@
+import ./samples { across, basket, down, heap, woven }
+
+test "with no twigs there's no mat" { expect test_egg([], 10.0).verdict == :no_mat }
+
+// An egg is 70 wide and a twig is 10, so the limit is 80 from one twig's center to the next.
+test "a hole drops the egg as soon as it's wider both ways" {
+  expect test_egg(basket([-40, 39], [-40, 39]).twigs, 30.0).verdict == :safe
+  expect test_egg(basket([-40, 41], [-40, 41]).twigs, 30.0).verdict == :wide_holes(1)
+  expect test_egg(basket([-40, 39], [-150, 150]).twigs, 30.0).verdict == :safe
+}
+
+test "a wide hole counts even outside the ring, and the egg falls through its middle" {
+  found = test_egg(basket([-30, 30, 130], [-30, 30, 130]).twigs, 20.0)
+  expect found.verdict == :wide_holes(1)
+  drops = found.holes.filter_map(hole => hole.drop)
+  expect drops[0].distance_to(Vector { x: 80.0, y: 80.0 }) < 3.0
+}
+
+test "the end of a twig that pokes into a hole can stop the egg" {
+  square = [across(-43), across(43), down(-43), down(43), down(0, y: -190)]
+  expect test_egg(woven(square[..4]).twigs, 30.0).verdict == :wide_holes(1)
+  expect test_egg(woven(square).twigs, 30.0).verdict == :safe
+}
+
+test "the mat has to cover all of the ring, up to its twigs' outer edges" {
+  mat = basket([-60, 0, 60], [-60, 0, 50]).twigs
+  expect test_egg(mat, 54.0).verdict == :safe
+  expect test_egg(mat, 56.0).verdict == :ring_uncovered
+}
+
+test "a mat that's beside the ring doesn't cover it" {
+  expect test_egg(basket([100, 150], [100, 150]).twigs, 20.0).verdict == :ring_uncovered
+}
+
+test "the search agrees with trying the egg all over each hole" (seed: u32) {
+  mat = heap(seed).twigs
+  arcs = mat.map(twig => twig.arc())
+  for hole in test_egg(mat, 30.0).holes {
+    if hole.drop is some(drop) {
+      bark = arcs.flat_map(line => line.trace(-line.half_length, line.half_length))
+      expect hole.outline.contains(drop) and bark.all(point => point.distance_to(drop) >= 40.0)
+    } else if hole.outline.area() > 5000.0 {  // An egg and half a twig round it cover 5,027.
+      expect not has_room_on_grid(hole.outline, arcs)
+    }
+  }
+}
+
+fn has_room_on_grid(hole: Outline, arcs: [Arc]) -> Bool {
+  (middle, reach) = (hole.middle(), hole.reach().to_int_clamped())
+  for x in -reach..reach by 4 {
+    for y in -reach..reach by 4 {
+      point = middle + Vector { x: F64(x), y: F64(y) }
+      if hole.contains(point) and arcs.all(line => line.distance_to(point) > 40.125) { return true }
+    }
+  }
+
+  false
+}

@@ -1,0 +1,70 @@
+// Finds the holes in a heap of twigs by walking along them, and turning right at every crossing.
+// Such a walk goes clockwise round one hole, or counterclockwise round the outside of the heap.
+import ./arc { Arc }
+import ./crossing { Crossing, crossings_along, find_crossings }
+import ./outline { Outline }
+import ./vector { Vector }
+
+pub data Mesh {
+  holes: List<Outline>,
+  rims: List<Outline>,  // There's one for each separate piece of the mat.
+}
+
+// Setting off from a twig's crossing number `at`, toward its tip (1) or its butt (-1).
+data Step { twig: Int, at: Int, direction: Int }
+
+// `strands` has each twig's crossings, in order.
+data Maze { arcs: [Arc], strands: List<List<Crossing>> }
+
+pub fn Mesh.of(arcs: [Arc]) -> Mesh {
+  crossings = find_crossings(arcs)
+  maze = Maze { arcs, strands: List.filled_by(arcs.size, twig => crossings_along(crossings, twig)) }
+  outlines = maze.outlines()
+
+  // A walk round twigs that enclose nothing has no area, apart from rounding errors.
+  Mesh {
+    holes: outlines.filter(found => found.area() > 1.0),
+    rims: outlines.filter(found => found.area() < -1.0),
+  }
+}
+
+fn Maze.outlines(self) -> List<Outline> {
+  var taken = Set<Step>(), outlines = List<Outline>()
+  for twig, strand in @strands {
+    for at in 0..strand.size {
+      for direction in [1, -1] {
+        start = Step { twig, at, direction }
+        if not taken.has(start) { outlines.push(@walk(start, edit taken)) }
+      }
+    }
+  }
+
+  outlines
+}
+
+fn Maze.walk(self, start: Step, edit taken: Set<Step>) -> Outline {
+  var points: List<Vector> = [@strands[start.twig][start.at].point], step = start
+  while taken.add(step) {
+    strand = @strands[step.twig]
+    if strand.get(step.at + step.direction) is some(next) {
+      stretch = @arcs[step.twig].trace(strand[step.at].along(step.twig), next.along(step.twig))
+      points.extend(stretch[1..])
+      step = @turn_right(Step { ..step, at: step.at + step.direction })
+    } else {
+      // The twig ends, so the walk goes round the end and comes back to the same crossing.
+      step = @turn_right(Step { ..step, direction: -step.direction })
+    }
+  }
+
+  Outline { points }
+}
+
+// A crossing's second twig points to the right of its first, so the first points to the left of
+// the second.
+fn Maze.turn_right(self, step: Step) -> Step {
+  pair = @strands[step.twig][step.at].pair
+  twig = pair.other(step.twig)
+  at = @strands[twig].find_where(crossing => crossing.pair == pair)
+    else panic("a crossing is on both of its twigs")
+  Step { twig, at, direction: if twig == pair.second { step.direction } else { -step.direction } }
+}
