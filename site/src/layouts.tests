@@ -1,0 +1,37 @@
+import random
+import ./award { award_for }
+import ./trial { Trial, grips, spare_twigs }
+
+test "each level starts as it's written, with its other twigs spare, and isn't yet solved" {
+  level = each(Level.all)
+  (nest, laid) = (starting_nest(level), laid_by_the_wren(level))
+  for twig, (_, _, _, letters) in laid {
+    expect nest.weave()[twig].map(pass => if pass.is_over { "o" } else { "u" }).join("") == letters
+  }
+
+  expect spare_twigs(nest).size == level.twigs - laid.size
+  expect Trial.of(nest, level.ring).egg_test.verdict != :safe
+}
+
+test "each level's answer earns its feather" {
+  level = each(Level.all)
+  var nest = starting_nest(level)
+  for pair in answer_flips(level) { nest.flip(pair) }
+  for pose in answer_poses(level) {
+    spare = spare_twigs(nest)[0]
+    nest.move(spare, nest.twigs[spare].placed(pose.middle(), pose.heading).pose)
+  }
+
+  if answer_flips(level).is_empty() { weave_in(edit nest) }
+  expect award_for(level, nest, Trial.of(nest, level.ring).egg_test.verdict) == :feather
+}
+
+// Flips the crossings of loose twigs at random until none is loose.
+fn weave_in(edit nest: Nest) {
+  var rng = random.new(1)
+  for _ in 0..2000 {
+    loose = grips(nest).find(:loose) else return
+    found = rng.choice(crossings_along(nest.crossings(), loose)) else return
+    nest.flip(found.pair)
+  }
+}
