@@ -17,7 +17,7 @@ pub table Level | title: Str | twigs: Int | length: Length | bend: Bend | ring: 
   missing  | "The missing twig"      | 6  | 440 | 30  | 95.0  | 1 | :moves(1)
   scratch  | "From scratch"          | 7  | 440 | 20  | 70.0  | 1 | :twigs(5)
   dominoes | "Dominoes"              | 9  | 480 | 45  | 165.0 | 3 | :flips(1)
-  wreath   | "All rim and no middle" | 12 | 480 | 45  | 115.0 | 3 | :moves(2)
+  wreath   | "All rim and no middle" | 12 | 480 | 45  | 90.0  | 3 | :moves(2)
   willow   | "Green willow"          | 6  | 460 | 170 | 100.0 | 2 | :twigs(4)
   gale     | "After the gale"        | 12 | 500 | 60  | 195.0 | 5 | :flips(3)
   kindling | "Kindling"              | 12 | 240 | 20  | 100.0 | 2 | :twigs(8)

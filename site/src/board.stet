@@ -1,0 +1,82 @@
+// The picture of the mailbox and all that's in it, and the pointer's way into the game.
+import ./game
+import ./gesture { Target, handles, target_at }
+import ./paths
+import ./scenery { Mailbox }
+import ./twig { Twig }
+import ./twig_view { WovenTwigs }
+import ./vector { Vector }
+
+const width = 1000.0
+const height = 700.0
+
+// The floor's middle is this far from the picture's top and left edges.
+const margin = 350.0
+
+fn point_of(event: PointerEvent) -> Vector {
+  Vector { x: event.x, y: event.y } * (width / event.width) - margin
+}
+
+fn reach_of(event: PointerEvent) -> F64 {
+  if event.touch { 30.0 } else { 17.0 }
+}
+
+pub view Board() {
+  var hover: PointerEvent? = none
+  live hovered = if @hover is some(at) {
+    target_at(game.nest, game.chosen, point_of(at), reach_of(at))
+  } else {
+    none
+  }
+
+  <svg
+    id="board"
+    viewBox="{-margin} {-margin} {width} {height}"
+    role="group"
+    aria-label="The mailbox"
+    tabindex="-1"
+    style.cursor={cursor(@hovered)}
+    on.pointerdown={if event.button == 0 { game.press(event.id, point_of(event), reach_of(event)) }}
+    on.pointermove={
+      if not event.touch { @hover = event }
+      game.drag(event.id, point_of(event))
+    }
+    on.pointerup={game.release(event.id)}
+    on.pointercancel={game.let_go()}
+    on.pointerleave={@hover = none}
+  >
+    <Mailbox/>
+    <circle class="ring" r={game.level.ring}/>
+    if game.chosen is some(id) {
+      <path class="glow" d={paths.center_line(game.nest.twigs[id].arc())}/>
+    }
+    <WovenTwigs nest={game.nest} shown={game.nest.twigs} grips={game.grips}/>
+    if @hovered is some(:crossing(found)) and not is_dragging() {
+      <circle class="halo" r="17" transform={paths.translate(found.point)}/>
+    }
+    if game.chosen is some(id) { <Handles twig={game.nest.twigs[id]}/> }
+  </svg>
+}
+
+fn is_dragging() -> Bool {
+  game.gesture is some(current) and current.dragged_to is not none
+}
+
+fn cursor(hovered: Target?) -> Literal {
+  if is_dragging() { return "grabbing" }
+  match hovered {
+    some(:crossing(_)) => "pointer"
+    some(:body(_)) => "move"
+    some(:end(_)) => "grab"
+    none => "default"
+  }
+}
+
+view Handles(twig: Twig) {
+  for end, at in handles(twig) key end {
+    <g class="handle" transform={paths.translate(at)}>
+      <circle r="14"/>
+      <path d="M 6.5 2 A 6.8 6.8 0 1 1 6 -3.5 M 6.5 -8 V -3 H 1.5"/>
+    </g>
+  }
+}

@@ -1,0 +1,61 @@
+// The level that's being played, its nest, and what the player is doing to it.
+import ./crossing { Pair }
+import ./gesture { Gesture, target_at }
+import ./layouts { starting_nest }
+import ./level { Level }
+import ./nest { Nest }
+import ./trial
+import ./vector { Vector }
+
+pub var level = Level.crossing
+pub var chosen: Int? = none
+pub var gesture: Gesture? = none
+
+// A drag doesn't touch this until it's let go, so one that's interrupted leaves no trace.
+var settled = starting_nest(@level)
+
+pub live nest = @gesture?.applied_to(@settled) else @settled
+pub live grips = trial.grips(@nest)
+
+pub fn open(next: Level) {
+  let_go()
+  @chosen = none
+  @level = next
+  @settled = starting_nest(next)
+}
+
+pub fn flip(pair: Pair) { change(it => it.flip(pair)) }
+
+// A second finger is ignored.
+pub fn press(pointer: Int, point: Vector, reach: F64) {
+  if @gesture is some(current) and current.pointer != pointer { return }
+  let_go()
+  if target_at(@settled, @chosen, point, reach) is some(target) {
+    twig = target.twig(@settled, @chosen)
+    @chosen = twig
+    @gesture = Gesture { pointer, target, twig, from: point, slack: reach / 2.0 }
+  } else {
+    @chosen = none
+  }
+}
+
+pub fn drag(pointer: Int, point: Vector) {
+  if edit @gesture is some(current) and current.pointer == pointer { current.follow(point) }
+}
+
+pub fn release(pointer: Int) {
+  ended = @gesture else return
+  if ended.pointer != pointer { return }
+  if ended.dragged_to is none and ended.target is :crossing(found) {
+    flip(found.pair)
+  } else {
+    change(it => it = ended.applied_to(it))
+  }
+}
+
+pub fn let_go() { @gesture = none }
+
+fn change(make_change: fn(edit Nest)) {
+  let_go()
+  make_change(edit @settled)
+}

@@ -1,0 +1,79 @@
+// What the pointer is on, and what dragging it does to the nest.
+import ./crossing { Crossing }
+import ./nest { Nest }
+import ./twig { Twig }
+import ./vector { Vector }
+
+// This much of each end of a twig turns it, and the rest slides it.
+const end_length = 40.0
+
+pub type Target = body(twig: Int) | end(twig: Int) | crossing(Crossing)
+
+// The chosen twig has a handle a little way past each end, clear of its own crossings.
+pub fn handles(twig: Twig) -> List<Vector> {
+  line = twig.arc()
+  [-1.0, 1.0].map(side => line.point_at(side * (line.half_length + 26.0)))
+}
+
+// `reach` is how far from something the pointer may be, and still be on it.
+pub fn target_at(nest: Nest, chosen: Int?, point: Vector, reach: F64) -> Target? {
+  if chosen is some(id) and handles(nest.twigs[id]).any(at => at.distance_to(point) <= reach) {
+    return :end(id)
+  }
+
+  if nest.crossings().min_by(found => found.point.distance_to(point)) is some(found)
+      and found.point.distance_to(point) <= reach {
+    return :crossing(found)
+  }
+
+  nearest = try nest.twigs.min_by(twig => twig.arc().distance_to(point))
+  line = nearest.arc()
+  if line.distance_to(point) > reach { return none }
+  if line.along(point).abs() > line.half_length - end_length {
+    :end(nearest.id)
+  } else {
+    :body(nearest.id)
+  }
+}
+
+// A press of the pointer, which is a click until it has gone further than `slack`.
+pub data Gesture {
+  pointer: Int,
+  target: Target,
+  twig: Int,
+  from: Vector,
+  slack: F64,
+  dragged_to: Vector? = none,
+}
+
+// A drag from a crossing takes the chosen twig if that's one of the two, and otherwise the top one.
+pub fn Target.twig(self, nest: Nest, chosen: Int?) -> Int {
+  match self {
+    :body(id) | :end(id) => id
+    :crossing(found) => if chosen is some(id) and found.pair.has(id) {
+      id
+    } else {
+      nest.top(found.pair)
+    }
+  }
+}
+
+pub fn Gesture.follow(edit self, point: Vector) {
+  if @dragged_to is not none or point.distance_to(@from) > @slack { @dragged_to = point }
+}
+
+// The nest as the drag would leave it. This always starts from the nest as it was at the press, so
+// a twig that's pulled out and brought back without letting go is still woven in.
+pub fn Gesture.applied_to(self, take nest: Nest) -> Nest {
+  to = @dragged_to else return nest
+  held = nest.twigs[@twig]
+  moved = if @target is :end(_) {
+    turn = (to - held.pose.middle()).degrees() - (@from - held.pose.middle()).degrees()
+    held.turned(turn.round().to_int_clamped(-360, 360))
+  } else {
+    held.slid(to - @from)
+  }
+
+  nest.move(@twig, moved.pose)
+  nest
+}

@@ -1,0 +1,48 @@
+// What a player does and sees, for the page tests. Points are the mailbox floor's own.
+import test_tabs { BrowserTab, css, open_tab }
+
+pub fn board() -> Text { css("#board") }
+
+pub fn open_level(number: Int) -> BrowserTab {
+  tab = open_tab("/")
+  tab.set_frame_rate(10)
+  go_to_level(tab, number)
+  tab
+}
+
+pub fn go_to_level(tab: BrowserTab, number: Int) { tab.click(css("[role=tab]", text: "{number}")) }
+
+pub fn press_at(tab: BrowserTab, x: F64, y: F64) {
+  tab.point_at(board(), x, y)
+  tab.pointer_down()
+}
+
+pub fn click_at(tab: BrowserTab, x: F64, y: F64) {
+  press_at(tab, x, y)
+  tab.pointer_up()
+}
+
+pub fn drag(tab: BrowserTab, from: (F64, F64), to: (F64, F64)) {
+  press_at(tab, from.0, from.1)
+  tab.point_at(board(), to.0, to.1)
+  tab.pointer_up()
+}
+
+// Flips the wrong crossing in the first level.
+pub fn mend_first_nest(tab: BrowserTab) { click_at(tab, 52.0, 46.0) }
+
+// How many twigs are drawn as held, slipping, loose and spare.
+pub fn grips_drawn(tab: BrowserTab) -> List<Int> {
+  ["held", "slipping", "loose", "spare"].map(grip => tab.count(css("#board .grip-{grip}")))
+}
+
+// The center line that's drawn for a twig.
+pub fn shape_of(tab: BrowserTab, twig: Int) -> Text {
+  tab.attribute(css("#board [data-twig='{twig}'] .shine"), "d") else ""
+}
+
+// Whether a twig's tip is drawn at a point, give or take the pointer's rounding.
+pub fn has_tip_at(tab: BrowserTab, twig: Int, x: F64, y: F64) -> Bool {
+  numbers = shape_of(tab, twig).split(' ').list().filter_map(word => word.to_float())
+  numbers[numbers.size - 2].is_near(x, 3.0) and numbers[numbers.size - 1].is_near(y, 3.0)
+}
