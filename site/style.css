@@ -72,3 +72,31 @@ h1 em {
   width: min(100%, max(32rem, (100dvh - 9.5rem) * 10 / 7));
   margin-inline: auto;
 }
+
+.ring {
+  fill: #fff8dc12;
+  stroke: #fff8dcb0;
+  stroke-width: 2.5;
+  stroke-dasharray: 2 9;
+  stroke-linecap: round;
+}
+
+.grip-loose,
+.grip-spare {
+  --bark: #eee9dc;
+}
+
+.grip-slipping {
+  --bark: #e3b04b;
+}
+
+.grip-held {
+  --bark: #bb7140;
+}
+
+@media (prefers-reduced-motion: reduce) {
+  main * {
+    animation-duration: 0s !important;
+    transition-duration: 0s !important;
+  }
+}

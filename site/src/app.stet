@@ -3,6 +3,7 @@ import widgets/tabs
 import ./board { Board }
 import ./game
 import ./level { Level }
+import ./panel { Panel }
 
 view Page() {
   <main>
@@ -12,6 +13,7 @@ view Page() {
     </header>
     <tabs.Panel id="levels" class="table">
       <div class="stage"><Board key={game.level}/></div>
+      <Panel/>
     </tabs.Panel>
   </main>
 }

@@ -1,4 +1,6 @@
 #board {
+  --near: 1.1;
+  --far: 0.88;
   display: block;
   width: 100%;
   overflow: visible;
@@ -7,12 +9,12 @@
   touch-action: none;
 }
 
-.ring {
-  fill: #fff8dc12;
-  stroke: #fff8dcb0;
-  stroke-width: 2.5;
-  stroke-dasharray: 2 9;
-  stroke-linecap: round;
+.mailbox {
+  transition: scale 0.9s;
+}
+
+.mailbox.far {
+  scale: var(--far);
 }
 
 .glow {

@@ -1,6 +1,8 @@
 // The picture of the mailbox and all that's in it, and the pointer's way into the game.
 import ./game
 import ./gesture { Target, handles, target_at }
+import ./lifted_view { LiftedNest }
+import ./lifting
 import ./paths
 import ./scenery { Mailbox }
 import ./twig { Twig }
@@ -23,7 +25,7 @@ fn reach_of(event: PointerEvent) -> F64 {
 
 pub view Board() {
   var hover: PointerEvent? = none
-  live hovered = if @hover is some(at) {
+  live hovered = if @hover is some(at) and lifting.scene is none {
     target_at(game.nest, game.chosen, point_of(at), reach_of(at))
   } else {
     none
@@ -36,7 +38,7 @@ pub view Board() {
     aria-label="The mailbox"
     tabindex="-1"
     style.cursor={cursor(@hovered)}
-    on.pointerdown={if event.button == 0 { game.press(event.id, point_of(event), reach_of(event)) }}
+    on.pointerdown={press(event)}
     on.pointermove={
       if not event.touch { @hover = event }
       game.drag(event.id, point_of(event))
@@ -45,17 +47,34 @@ pub view Board() {
     on.pointercancel={game.let_go()}
     on.pointerleave={@hover = none}
   >
-    <Mailbox/>
-    <circle class="ring" r={game.level.ring}/>
-    if game.chosen is some(id) {
-      <path class="glow" d={paths.center_line(game.nest.twigs[id].arc())}/>
+    <g class="mailbox" class.far={lifting.scene is not none}><Mailbox/></g>
+    if lifting.scene is some(scene) {
+      <LiftedNest scene={scene}/>
+    } else {
+      <NestOnFloor hovered={@hovered}/>
     }
-    <WovenTwigs nest={game.nest} shown={game.nest.twigs} grips={game.grips}/>
-    if @hovered is some(:crossing(found)) and not is_dragging() {
-      <circle class="halo" r="17" transform={paths.translate(found.point)}/>
-    }
-    if game.chosen is some(id) { <Handles twig={game.nest.twigs[id]}/> }
   </svg>
+}
+
+// Once a lift has played out, a press anywhere puts the nest back.
+fn press(event: PointerEvent) {
+  if event.button != 0 { return }
+  match lifting.scene {
+    none => game.press(event.id, point_of(event), reach_of(event))
+    some(scene) => if scene.stage == :done { lifting.put_down() }
+  }
+}
+
+view NestOnFloor(hovered: Target?) {
+  <circle class="ring" r={game.level.ring}/>
+  if game.chosen is some(id) {
+    <path class="glow" d={paths.center_line(game.nest.twigs[id].arc())}/>
+  }
+  <WovenTwigs nest={game.nest} shown={game.nest.twigs} grips={game.grips}/>
+  if hovered is some(:crossing(found)) and not is_dragging() {
+    <circle class="halo" r="17" transform={paths.translate(found.point)}/>
+  }
+  if game.chosen is some(id) { <Handles twig={game.nest.twigs[id]}/> }
 }
 
 fn is_dragging() -> Bool {

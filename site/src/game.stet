@@ -3,6 +3,7 @@ import ./crossing { Pair }
 import ./gesture { Gesture, target_at }
 import ./layouts { starting_nest }
 import ./level { Level }
+import ./lifting
 import ./nest { Nest }
 import ./trial
 import ./vector { Vector }
@@ -18,8 +19,8 @@ pub live nest = @gesture?.applied_to(@settled) else @settled
 pub live grips = trial.grips(@nest)
 
 pub fn open(next: Level) {
-  let_go()
-  @chosen = none
+  lifting.put_down()
+  stop_working()
   @level = next
   @settled = starting_nest(next)
 }
@@ -55,7 +56,13 @@ pub fn release(pointer: Int) {
 
 pub fn let_go() { @gesture = none }
 
+pub fn stop_working() {
+  let_go()
+  @chosen = none
+}
+
 fn change(make_change: fn(edit Nest)) {
+  lifting.put_down()
   let_go()
   make_change(edit @settled)
 }

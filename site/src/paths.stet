@@ -23,6 +23,8 @@ pub fn stretch(line: Arc, from: F64, to: F64) -> Text {
 
 pub fn center_line(line: Arc) -> Text { stretch(line, -line.half_length, line.half_length) }
 
+pub fn center_lines(twigs: [Twig]) -> Text { twigs.map(twig => center_line(twig.arc())).join(" ") }
+
 // A twig's outline. It tapers and has knots, but stays close to the thickness that the rules use.
 pub fn bark(twig: Twig) -> Text { polygon(edge(twig, 1.0) + edge(twig, -1.0).reversed()) }
 

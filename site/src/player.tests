@@ -1,5 +1,5 @@
 // What a player does and sees, for the page tests. Points are the mailbox floor's own.
-import test_tabs { BrowserTab, css, open_tab }
+import test_tabs { BrowserTab, css, open_tab, wait }
 
 pub fn board() -> Text { css("#board") }
 
@@ -46,3 +46,12 @@ pub fn has_tip_at(tab: BrowserTab, twig: Int, x: F64, y: F64) -> Bool {
   numbers = shape_of(tab, twig).split(' ').list().filter_map(word => word.to_float())
   numbers[numbers.size - 2].is_near(x, 3.0) and numbers[numbers.size - 1].is_near(y, 3.0)
 }
+
+// Lifts the nest, and waits for the longest that a lift can take.
+pub fn lift(tab: BrowserTab) {
+  tab.click("Lift the nest")
+  wait(12s)
+}
+
+// The heading and the sentence on the card.
+pub fn report(tab: BrowserTab) -> List<Text> { tab.texts(css(".story [role=status] > *")) }

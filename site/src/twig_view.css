@@ -1,15 +1,3 @@
-.twig {
-  --bark: #e9e3d3;
-}
-
-.grip-slipping {
-  --bark: #e3b04b;
-}
-
-.grip-held {
-  --bark: #bb7140;
-}
-
 .bark {
   fill: var(--bark);
   stroke: #2b1c10;

@@ -8,9 +8,8 @@ import ./twig { Twig }
 // twig has a mask that hides it wherever another is on top.
 pub view WovenTwigs(nest: Nest, shown: [Twig], grips: [Grip]) {
   live crossings = nest.crossings().filter(found => shown.has(nest.twigs[nest.top(found.pair)]))
-  live lines = shown.map(twig => paths.center_line(twig.arc())).join(" ")
 
-  <path class="underside" d={@lines}/>
+  <path class="underside" d={paths.center_lines(shown)}/>
   for twig in shown {
     <mask
       id="under-{twig.id}"

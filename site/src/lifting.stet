@@ -1,0 +1,49 @@
+// Plays out a lift. Its outcome is worked out at the start, and then shown a little at a time.
+import ./award { Award, award_for }
+import ./game
+import ./trial { Trial }
+
+pub type Stage = shedding | lining | laying | done
+
+pub data Scene { trial: Trial, award: Award, stage: Stage = :shedding, fallen: List<Int> = [] }
+
+// This is none while the nest is on the floor.
+pub var scene: Scene? = none
+
+pub action lift() {
+  skip if running
+
+  game.stop_working()
+  outcome = Trial.of(game.nest, game.level.ring)
+  earned = award_for(game.level, game.nest, outcome.egg_test.verdict)
+  @scene = Scene { trial: outcome, award: earned }
+  await sleep(1s)
+
+  for twig in outcome.falls {
+    if edit @scene is some(now) { now.fallen.push(twig) }
+    await sleep(500ms)
+  }
+
+  if outcome.egg_test.verdict != :no_mat {
+    enter(:lining)
+    await sleep(1s)
+    enter(:laying)
+    await sleep(2s)
+  }
+
+  enter(:done)
+}
+
+fn enter(stage: Stage) {
+  if edit @scene is some(now) { now.stage = stage }
+}
+
+// The nest itself never changed, so the fallen twigs go back to where they were.
+pub fn put_down() {
+  lift.stop()
+  @scene = none
+}
+
+pub fn lift_or_put_down() {
+  if @scene is none { lift() } else { put_down() }
+}

@@ -1,0 +1,58 @@
+import test_tabs { css, wait }
+import ./player { drag, go_to_level, grips_drawn, mend_first_nest, open_level, report }
+
+with test_tabs
+
+test "twigs fall one by one, a loose one first, and come back when the nest is put down" {
+  tab = open_level(1)
+  expect tab.texts(css(".tally strong"))[..3] == ["0 held", "4 slipping", "2 loose"]
+  tab.click("Lift the nest")
+  wait(1250ms)
+  expect tab.count(css(".fallen .grip-loose")) == 1 and tab.count(css(".aloft .twig")) == 5
+  wait(500ms)
+  expect report(tab) == ["Lifting…", "2 twigs have fallen."]
+  wait(3s)
+  expect report(tab)[0] == "Nothing held" and tab.count(css(".fallen")) == 6
+  expect not tab.is_visible("Next nest")
+  tab.click("Put it back")
+  expect tab.count(css(".fallen")) == 0 and grips_drawn(tab) == [0, 4, 2, 0]
+}
+
+test "a mended nest lifts whole, and leads on to the next" {
+  tab = open_level(1)
+  mend_first_nest(tab)
+  tab.click("Lift the nest")
+  wait(1500ms)
+  expect report(tab)[1] == "The 6 twigs that are left make 7 holes."
+  wait(3s)
+  expect report(tab)
+    == ["It holds!", "6 twigs lifted as one, without a drop of glue. The wren has laid 1 egg."]
+  tab.click("Next nest")
+  expect report(tab)[0] == "The missing twig"
+}
+
+test "twigs that only lie across a hole fall before the egg is tried" {
+  tab = open_level(5)
+  drag(tab, (443.0, 0.0), (-30.0, 0.0))
+  drag(tab, (475.0, 0.0), (40.0, 0.0))
+  player.lift(tab)
+  expect tab.count(css(".fallen")) == 2 and tab.count(css(".left-behind .twig")) == 1
+  expect report(tab)[1] == "9 twigs held, but they leave 1 hole wider than an egg."
+}
+
+test "a nest can't be changed in the air" {
+  tab = open_level(1)
+  tab.click("Lift the nest")
+  mend_first_nest(tab)
+  expect report(tab)[0] == "Lifting…" and grips_drawn(tab) == [0, 4, 2, 0]
+}
+
+test "a lift that's cut short leaves nothing behind for the next one" {
+  tab = open_level(7)
+  tab.click("Lift the nest")
+  wait(2s)
+  go_to_level(tab, 5)
+  expect report(tab)[0] == "All rim and no middle"
+  player.lift(tab)
+  expect report(tab)[0] == "The egg fell through" and tab.count(css(".fallen")) == 0
+}

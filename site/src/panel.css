@@ -1,0 +1,70 @@
+.panel {
+  position: relative;
+  display: grid;
+  gap: 1rem;
+  margin-top: 2.4rem;
+  padding: 1.25rem;
+  border: 1px solid var(--rule);
+  border-radius: 1rem;
+  background: var(--paper);
+  box-shadow: 0 0.5rem 1.5rem #1d2b141a;
+}
+
+/* The button below stays still as the words change. */
+.story {
+  min-height: 10rem;
+}
+
+.story p {
+  font-size: 1rem;
+  line-height: 1.5;
+}
+
+.story .eyebrow {
+  color: var(--primary-text);
+  font-size: 0.78rem;
+  font-weight: 600;
+  letter-spacing: 0.1em;
+  text-transform: uppercase;
+}
+
+h2 {
+  margin-block: 0.15rem 0.4rem;
+  font-size: 1.65rem;
+}
+
+.actions {
+  display: flex;
+  gap: 0.5rem;
+}
+
+.actions button {
+  flex: 1;
+  min-height: 2.9rem;
+  font-size: 1rem;
+}
+
+.tally {
+  display: grid;
+  gap: 0.55rem;
+  margin: 0;
+  padding: 0;
+}
+
+.tally li {
+  display: grid;
+  grid-template-columns: 3.2rem 1fr;
+  align-items: center;
+  column-gap: 0.75rem;
+  line-height: 1.35;
+}
+
+.tally li > :first-child {
+  grid-row: span 2;
+}
+
+.swatch {
+  height: 2.1rem;
+  border-radius: 0.5rem;
+  background: linear-gradient(160deg, #2f444d 41%, var(--bark) 43% 57%, #2f444d 59%);
+}

@@ -1,0 +1,81 @@
+// The card beside the mailbox, which says what to do and how it went.
+import icons { Icon }
+import ./game
+import ./lifting { Scene }
+import ./trial { Grip }
+import ./words
+
+pub view Panel() {
+  <aside class="panel">
+    <div class="story">
+      <p class="eyebrow">"Nest {game.level.number()}"</p>
+      <div role="status">
+        if lifting.scene is some(scene) {
+          <Report scene={scene}/>
+        } else {
+          <h2>{game.level.title}</h2>
+          <p>{words.briefing(game.level)}</p>
+        }
+      </div>
+    </div>
+    <Actions/>
+    <ul class="tally">
+      <Tally grip={:held} meaning="Over, under, over, on held twigs."/>
+      <Tally grip={:slipping} meaning="Relies on a twig that will fall."/>
+      <Tally grip={:loose} meaning="No three crossings alternate."/>
+    </ul>
+  </aside>
+}
+
+view Report(scene: Scene) {
+  verdict = scene.trial.egg_test.verdict
+
+  match scene.stage {
+    :shedding => {
+      <h2>"Lifting…"</h2>
+      if not scene.fallen.is_empty() {
+        <p>"{scene.fallen.size.with_noun("twig has", "twigs have")} fallen."</p>
+      }
+    }
+    :lining | :laying => {
+      <h2>"Now for the egg…"</h2>
+      <p>
+        "The {scene.trial.kept.size} twigs that are left make {scene.trial.egg_test.holes.size.with_noun("hole", "holes")}."
+      </p>
+    }
+    :done => {
+      <h2>{words.headline(verdict)}</h2>
+      <p>{words.explanation(verdict, scene.trial.kept.size, game.level)}</p>
+    }
+  }
+}
+
+// One button both lifts and lowers, so that it keeps the focus.
+view Actions() {
+  live is_won = lifting.scene is some(scene) and scene.stage == :done and scene.award != :nothing
+
+  <div class="actions">
+    <button class.primary={not @is_won} on.click={lifting.lift_or_put_down()}>
+      if lifting.scene is none {
+        <Icon name={icons.arrow_up_from_line}/>
+        "Lift the nest"
+      } else {
+        <Icon name={icons.arrow_down_to_line}/>
+        "Put it back"
+      }
+    </button>
+    if @is_won and game.level.next() is some(next) {
+      <button class="primary" on.click={game.open(next)}>
+        "Next nest" <Icon name={icons.arrow_right}/>
+      </button>
+    }
+  </div>
+}
+
+view Tally(grip: Grip, meaning: Str) {
+  <li>
+    <span class="swatch grip-{grip.name}"></span>
+    <strong>"{game.grips.count(other => other == grip)} {grip.name}"</strong>
+    <small>{meaning}</small>
+  </li>
+}
