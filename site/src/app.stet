@@ -4,6 +4,7 @@ import ./board { Board }
 import ./game
 import ./level { Level }
 import ./panel { Panel }
+import ./toolbar { Toolbar }
 
 view Page() {
   <main>
@@ -12,7 +13,10 @@ view Page() {
       <LevelTabs/>
     </header>
     <tabs.Panel id="levels" class="table">
-      <div class="stage"><Board key={game.level}/></div>
+      <div class="stage">
+        <Board key={game.level}/>
+        <Toolbar/>
+      </div>
       <Panel/>
     </tabs.Panel>
   </main>

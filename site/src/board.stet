@@ -1,10 +1,12 @@
 // The picture of the mailbox and all that's in it, and the pointer's way into the game.
+import ./egg_view { Holes }
 import ./game
 import ./gesture { Target, handles, target_at }
 import ./lifted_view { LiftedNest }
 import ./lifting
 import ./paths
 import ./scenery { Mailbox }
+import ./trial { Trial }
 import ./twig { Twig }
 import ./twig_view { WovenTwigs }
 import ./vector { Vector }
@@ -66,6 +68,9 @@ fn press(event: PointerEvent) {
 }
 
 view NestOnFloor(hovered: Target?) {
+  if game.shows_holes {
+    <Holes found={Trial.of(game.nest, game.level.ring).egg_test} ring={game.level.ring}/>
+  }
   <circle class="ring" r={game.level.ring}/>
   if game.chosen is some(id) {
     <path class="glow" d={paths.center_line(game.nest.twigs[id].arc())}/>

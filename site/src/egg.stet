@@ -45,6 +45,28 @@ pub fn test_egg(mat: [Twig], ring: F64) -> EggTest {
   EggTest { holes, rims: found.rims, verdict }
 }
 
+// Where to show an egg falling: through a wide hole, or else just past the mat's nearest edge.
+pub fn EggTest.way_down(self, mat: [Twig]) -> Vector? {
+  match @verdict {
+    :wide_holes(_) => @holes.filter_map(hole => hole.drop).min_by(drop => drop.length())
+    :ring_uncovered => nearest_open_air(@rims, mat.map(twig => twig.arc()))
+    :no_mat | :safe => none
+  }
+}
+
+// Spirals out from the floor's middle. No twig is far outside the mailbox, so this soon ends.
+fn nearest_open_air(rims: [Outline], arcs: [Arc]) -> Vector {
+  var distance = 0.0
+  loop {
+    point = Vector.at_angle(2.0 * distance) * distance
+    if room_at(point, arcs) >= egg_radius and not rims.any(rim => rim.contains(point)) {
+      return point
+    }
+
+    distance += 0.015
+  }
+}
+
 fn covers(rim: Outline, ring: F64) -> Bool {
   rim.contains(Vector {}) and rim.nearest_to(Vector {}).length() + thickness / 2.0 >= ring
 }
@@ -78,7 +100,7 @@ fn quarters(center: Vector, step: F64) -> [Vector; 4] {
 }
 
 // The radius of the widest egg that could pass this point without touching a twig.
-pub fn room_at(point: Vector, arcs: [Arc]) -> F64 {
+fn room_at(point: Vector, arcs: [Arc]) -> F64 {
   var nearest = F64.infinity()
   for line in arcs { nearest = min(nearest, line.distance_to(point)) }
   nearest - thickness / 2.0

@@ -56,3 +56,10 @@ fn has_room_on_grid(hole: Outline, arcs: [Arc]) -> Bool {
 
   false
 }
+
+// The rows' ends stick out too close together for an egg, so it has to go round them.
+test "an egg rolls off at the nearest place that's clear of the mat" {
+  mat = basket([-60, 0, 60], [-60, -20, 20]).twigs
+  point = test_egg(mat, 50.0).way_down(mat) else panic("the ring is uncovered")
+  expect point.x.is_near(59.0, 5.0) and point.y.abs().is_near(100.0, 5.0)
+}

@@ -11,6 +11,7 @@ import ./vector { Vector }
 pub var level = Level.crossing
 pub var chosen: Int? = none
 pub var gesture: Gesture? = none
+pub var shows_holes = false
 
 // A drag doesn't touch this until it's let go, so one that's interrupted leaves no trace.
 var settled = starting_nest(@level)
@@ -24,6 +25,8 @@ pub fn open(next: Level) {
   @level = next
   @settled = starting_nest(next)
 }
+
+pub fn show_holes(is_on: Bool) { @shows_holes = is_on }
 
 pub fn flip(pair: Pair) { change(it => it.flip(pair)) }
 

@@ -42,3 +42,12 @@
 @keyframes cast {
   to { scale: var(--far); translate: 18px 30px; }
 }
+
+.arriving {
+  animation: arrive 0.8s ease-out both;
+}
+
+@keyframes arrive {
+  from { opacity: 0; translate: 190px -90px; rotate: -20deg; }
+  70% { opacity: 1; translate: 0 4px; }
+}

@@ -1,8 +1,11 @@
 // A nest in the air, and the twigs that have fallen from it.
+import ./egg_view { Clutch, FallingEgg, Holes }
 import ./game
 import ./lifting { Scene }
 import ./paths
+import ./trial { grips_aloft }
 import ./twig_view { TwigShape, WovenTwigs }
+import ./wren { Wren }
 
 pub view LiftedNest(scene: Scene) {
   live aloft = game.nest.twigs.filter(twig => {
@@ -21,7 +24,22 @@ pub view LiftedNest(scene: Scene) {
   }
   <path class="cast-shadow" d={paths.center_lines(@aloft)}/>
   <g class="aloft">
+    if scene.stage != :shedding {
+      <Holes found={scene.trial.egg_test} ring={game.level.ring}/>
+    }
     <circle class="ring" r={game.level.ring}/>
-    <WovenTwigs nest={game.nest} shown={@aloft} grips={game.grips}/>
+    <WovenTwigs nest={game.nest} shown={@aloft} grips={grips_aloft(game.nest, @aloft)}/>
+    if scene.stage is :laying | :done {
+      if scene.trial.egg_test.verdict == :safe {
+        <Clutch count={game.level.eggs}/>
+      } else if scene.trial.egg_test.way_down(@aloft) is some(point) {
+        <FallingEgg through={point}/>
+      }
+    }
   </g>
+  if scene.is_won() {
+    <g transform="translate(270 -120) scale(2.1)">
+      <g class="arriving"><Wren is_singing={true}/></g>
+    </g>
+  }
 }

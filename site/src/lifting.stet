@@ -7,6 +7,8 @@ pub type Stage = shedding | lining | laying | done
 
 pub data Scene { trial: Trial, award: Award, stage: Stage = :shedding, fallen: List<Int> = [] }
 
+pub fn Scene.is_won(self) -> Bool { @stage == :done and @award != :nothing }
+
 // This is none while the nest is on the floor.
 pub var scene: Scene? = none
 
@@ -29,6 +31,9 @@ pub action lift() {
     await sleep(1s)
     enter(:laying)
     await sleep(2s)
+
+    // Whoever has just lost an egg will want to see the hole while they mend it.
+    if earned == :nothing { game.show_holes(true) }
   }
 
   enter(:done)

@@ -9,6 +9,7 @@ test "twigs fall one by one, a loose one first, and come back when the nest is p
   tab.click("Lift the nest")
   wait(1250ms)
   expect tab.count(css(".fallen .grip-loose")) == 1 and tab.count(css(".aloft .twig")) == 5
+  expect tab.count(css(".aloft .grip-loose")) > 1
   wait(500ms)
   expect report(tab) == ["Lifting…", "2 twigs have fallen."]
   wait(3s)

@@ -2,7 +2,7 @@
   position: relative;
   display: grid;
   gap: 1rem;
-  margin-top: 2.4rem;
+  margin-top: 3.6rem;
   padding: 1.25rem;
   border: 1px solid var(--rule);
   border-radius: 1rem;
@@ -30,7 +30,8 @@
 
 h2 {
   margin-block: 0.15rem 0.4rem;
-  font-size: 1.65rem;
+  font-family: var(--font-heading);
+  font-size: 1.7rem;
 }
 
 .actions {
@@ -67,4 +68,18 @@ h2 {
   height: 2.1rem;
   border-radius: 0.5rem;
   background: linear-gradient(160deg, #2f444d 41%, var(--bark) 43% 57%, #2f444d 59%);
+}
+
+.perch {
+  position: absolute;
+  right: 1rem;
+  bottom: calc(100% - 3px);
+  width: 4.6rem;
+  overflow: visible;
+  transition: opacity 0.3s, translate 0.3s;
+}
+
+.perch.flown {
+  opacity: 0;
+  translate: -4rem -1rem;
 }

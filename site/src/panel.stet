@@ -4,9 +4,13 @@ import ./game
 import ./lifting { Scene }
 import ./trial { Grip }
 import ./words
+import ./wren { Wren }
+
+live is_won = lifting.scene is some(scene) and scene.is_won()
 
 pub view Panel() {
   <aside class="panel">
+    <svg class="perch" class.flown={@is_won} viewBox="0 0 120 104" aria-hidden="true"><Wren/></svg>
     <div class="story">
       <p class="eyebrow">"Nest {game.level.number()}"</p>
       <div role="status">
@@ -52,8 +56,6 @@ view Report(scene: Scene) {
 
 // One button both lifts and lowers, so that it keeps the focus.
 view Actions() {
-  live is_won = lifting.scene is some(scene) and scene.stage == :done and scene.award != :nothing
-
   <div class="actions">
     <button class.primary={not @is_won} on.click={lifting.lift_or_put_down()}>
       if lifting.scene is none {

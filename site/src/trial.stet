@@ -2,7 +2,7 @@
 import ./egg { EggTest, test_egg }
 import ./holding { Lift, has_every_locked_twig, is_held_by, is_locked }
 import ./nest { Nest }
-import ./twig { hinge }
+import ./twig { Twig, hinge }
 
 pub data Trial {
   kept: Set<Int>,
@@ -52,5 +52,15 @@ pub fn grips(nest: Nest) -> List<Grip> {
     if kept.has(twig) { return Grip.held }
     if is_held_by(weave[twig], everyone) { return Grip.slipping }
     if spare.has(twig) { Grip.spare } else { Grip.loose }
+  })
+}
+
+// Partway through a lift, a twig that was slipping is loose once its help has fallen.
+pub fn grips_aloft(nest: Nest, aloft: [Twig]) -> List<Grip> {
+  (weave, before, group) = (nest.weave(), grips(nest), Set.of(aloft.map(twig => twig.id)))
+  List.filled_by(weave.size, twig => if is_held_by(weave[twig], group) {
+    before[twig]
+  } else {
+    Grip.loose
   })
 }
