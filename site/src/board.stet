@@ -76,8 +76,10 @@ view NestOnFloor(hovered: Target?) {
     <path class="glow" d={paths.center_line(game.nest.twigs[id].arc())}/>
   }
   <WovenTwigs nest={game.nest} shown={game.nest.twigs} grips={game.grips}/>
-  if hovered is some(:crossing(found)) and not is_dragging() {
-    <circle class="halo" r="17" transform={paths.translate(found.point)}/>
+  for found in game.nest.crossings() {
+    if (hovered == some(:crossing(found)) or game.pointed_out == found.pair) and not is_dragging() {
+      <circle class="halo" r="17" transform={paths.translate(found.point)}/>
+    }
   }
   if game.chosen is some(id) { <Handles twig={game.nest.twigs[id]}/> }
 }

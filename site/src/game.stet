@@ -13,6 +13,9 @@ pub var chosen: Int? = none
 pub var gesture: Gesture? = none
 pub var shows_holes = false
 
+// This is the crossing whose button in the side view has the pointer or the focus.
+pub var pointed_out: Pair? = none
+
 // A drag doesn't touch this until it's let go, so one that's interrupted leaves no trace.
 var settled = starting_nest(@level)
 
@@ -27,6 +30,8 @@ pub fn open(next: Level) {
 }
 
 pub fn show_holes(is_on: Bool) { @shows_holes = is_on }
+
+pub fn point_out(pair: Pair?) { @pointed_out = pair }
 
 pub fn flip(pair: Pair) { change(it => it.flip(pair)) }
 
@@ -62,6 +67,7 @@ pub fn let_go() { @gesture = none }
 pub fn stop_working() {
   let_go()
   @chosen = none
+  @pointed_out = none
 }
 
 fn change(make_change: fn(edit Nest)) {

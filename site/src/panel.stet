@@ -2,6 +2,7 @@
 import icons { Icon }
 import ./game
 import ./lifting { Scene }
+import ./side_view { SideView }
 import ./trial { Grip }
 import ./words
 import ./wren { Wren }
@@ -28,6 +29,7 @@ pub view Panel() {
       <Tally grip={:slipping} meaning="Relies on a twig that will fall."/>
       <Tally grip={:loose} meaning="No three crossings alternate."/>
     </ul>
+    <SideView/>
   </aside>
 }
 

@@ -1,0 +1,80 @@
+// The chosen twig from the side, springing over and under the cut ends of the twigs that it
+// crosses. Each crossing is a button, for when several are too close together to pick on the board.
+import ./crossing { Pair, crossings_along }
+import ./game
+import ./holding { Pass }
+
+const width = 300.0
+const level_line = 28.0
+
+// With more crossings than this, there's no room to write "over" and "under" below them.
+const most_captions = 8
+
+pub view SideView() {
+  <section class="side-view" aria-label="The chosen twig">
+    if game.chosen is some(twig) {
+      <Profile twig={twig}/>
+    } else {
+      <p class="invitation">"Pick a twig to see it from the side."</p>
+    }
+  </section>
+}
+
+view Profile(twig: Int) {
+  live crossings = crossings_along(game.nest.crossings(), twig)
+  live passes = @crossings.map(found => game.nest.pass(twig, found.pair))
+
+  <h3>"Twig {twig + 1} is {game.grips[twig].name}"</h3>
+  <svg viewBox="0 0 {width} 56" aria-hidden="true">
+    for at, pass in @passes key at {
+      <circle
+        class="cut-end grip-{game.grips[pass.other].name}"
+        cx={column(at, @passes.size)}
+        cy={level_line}
+        r="6"
+      />
+    }
+    <path class="profile grip-{game.grips[twig].name}" d={wave(@passes)}/>
+  </svg>
+  <div class="passes">
+    if @crossings.is_empty() { <p>"It crosses nothing yet."</p> }
+    for at, found in @crossings {
+      <PassButton pair={found.pair} pass={@passes[at]} has_caption={@passes.size <= most_captions}/>
+    }
+  </div>
+}
+
+view PassButton(pair: Pair, pass: Pass, has_caption: Bool) {
+  live way = if pass.is_over { "over" } else { "under" }
+
+  <button
+    class="plain"
+    aria-label="{@way} twig {pass.other + 1}"
+    on.click={game.flip(pair)}
+    on.pointerenter={game.point_out(pair)}
+    on.focus={game.point_out(pair)}
+    on.pointerleave={game.point_out(none)}
+    on.blur={game.point_out(none)}
+  >
+    if has_caption { {@way} }
+  </button>
+}
+
+fn column(at: Int, count: Int) -> F64 { width * (F64(at) + 0.5) / F64(count) }
+
+fn wave(passes: [Pass]) -> Text {
+  var path = "M 0 {level_line}", x = 0.0, y = level_line
+  for at in 0..=passes.size {
+    (next_x, next_y) = match passes.get(at) {
+      some(pass) =>
+        (column(at, passes.size), level_line + (if pass.is_over { -11.0 } else { 11.0 }))
+      none => (width, level_line)
+    }
+
+    between = (x + next_x) / 2.0
+    path.add(" C {between} {y} {between} {next_y} {next_x} {next_y}")
+    (x, y) = (next_x, next_y)
+  }
+
+  path
+}

@@ -1,0 +1,24 @@
+import test_tabs { css }
+import ./player { click_at, grips_drawn, open_level }
+
+test "the wave is above a twig that it passes over, and below one that it passes under" {
+  expect wave([Pass { other: 1, is_over: true }, Pass { other: 2, is_over: false }])
+    == "M 0 28 C 37.5 28 37.5 17 75 17 C 150 17 150 39 225 39 C 262.5 39 262.5 28 300 28"
+}
+
+test "the side view lists a twig's crossings in order, and flips them" with test_tabs {
+  tab = open_level(4)
+  click_at(tab, -220.0, -73.0)
+  expect tab.is_visible("Twig 2 is loose")
+  expect tab.texts(css(".passes button")) == ["under", "under", "under", "under", "over", "over"]
+  tab.click("under twig 6")
+  expect tab.texts(css(".passes button")) == ["under", "over", "under", "under", "over", "over"]
+  expect tab.is_visible("Twig 2 is held") and grips_drawn(tab) == [9, 0, 0, 0]
+  expect tab.is_focused("over twig 6") and tab.count(css(".halo")) == 1
+}
+
+test "a spare twig has nothing to flip" with test_tabs {
+  tab = open_level(3)
+  click_at(tab, 366.0, 0.0)
+  expect tab.is_visible("Twig 1 is spare") and tab.is_visible("It crosses nothing yet.")
+}
