@@ -2,12 +2,13 @@
 import widgets/tabs
 import ./board { Board }
 import ./game
+import ./keys
 import ./level { Level }
 import ./panel { Panel }
 import ./toolbar { Toolbar }
 
 view Page() {
-  <main>
+  <main on.keydown={keys.press(event)}>
     <header class="masthead">
       <h1>"A Nest " <em>"Without"</em> " Glue"</h1>
       <LevelTabs/>

@@ -37,3 +37,10 @@
   stroke-linecap: round;
   stroke-linejoin: round;
 }
+
+/* The glow and the handles show the focus. */
+.tab-stop {
+  fill: none;
+  outline: none;
+  pointer-events: none;
+}

@@ -76,6 +76,7 @@ view NestOnFloor(hovered: Target?) {
     <path class="glow" d={paths.center_line(game.nest.twigs[id].arc())}/>
   }
   <WovenTwigs nest={game.nest} shown={game.nest.twigs} grips={game.grips}/>
+  for twig in game.nest.twigs { <TabStop twig={twig}/> }
   for found in game.nest.crossings() {
     if (hovered == some(:crossing(found)) or game.pointed_out == found.pair) and not is_dragging() {
       <circle class="halo" r="17" transform={paths.translate(found.point)}/>
@@ -96,6 +97,23 @@ fn cursor(hovered: Target?) -> Literal {
     some(:end(_)) => "grab"
     none => "default"
   }
+}
+
+// This lets the keyboard choose a twig. The pointer passes through it.
+view TabStop(twig: Twig) {
+  <path
+    class="tab-stop"
+    d={paths.center_line(twig.arc())}
+    tabindex="0"
+    role="button"
+    aria-label="Twig {twig.id + 1}, {game.grips[twig.id].name}"
+    on.focus={game.choose(twig.id)}
+    on.keydown.enter.prevent={
+      game.choose(twig.id)
+      await next_draw()
+      Window.focus_match(".passes button", 0)
+    }
+  />
 }
 
 view Handles(twig: Twig) {

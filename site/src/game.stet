@@ -1,4 +1,5 @@
 // The level that's being played, its nest, and what the player is doing to it.
+import extra/undo { History }
 import ./crossing { Pair }
 import ./gesture { Gesture, target_at }
 import ./layouts { starting_nest }
@@ -18,15 +19,23 @@ pub var pointed_out: Pair? = none
 
 // A drag doesn't touch this until it's let go, so one that's interrupted leaves no trace.
 var settled = starting_nest(@level)
+var history = History<Nest>.new()
+
+// If the latest change was a key's nudge, this is its twig. A run of those is undone as one.
+var nudged: Int? = none
 
 pub live nest = @gesture?.applied_to(@settled) else @settled
 pub live grips = trial.grips(@nest)
+pub live can_undo = @history.can_undo()
+pub live can_redo = @history.can_redo()
+pub live is_untouched = @settled == starting_nest(@level)
 
 pub fn open(next: Level) {
-  lifting.put_down()
+  interrupt()
   stop_working()
   @level = next
   @settled = starting_nest(next)
+  @history.clear()
 }
 
 pub fn show_holes(is_on: Bool) { @shows_holes = is_on }
@@ -34,6 +43,31 @@ pub fn show_holes(is_on: Bool) { @shows_holes = is_on }
 pub fn point_out(pair: Pair?) { @pointed_out = pair }
 
 pub fn flip(pair: Pair) { change(it => it.flip(pair)) }
+
+pub fn choose(twig: Int) { @chosen = twig }
+
+pub fn nudge(by: Vector, degrees: Int) {
+  twig = @chosen else return
+  pose = @settled.twigs[twig].slid(by).turned(degrees).pose
+  if pose == @settled.twigs[twig].pose { return }
+  change(it => it.move(twig, pose), is_new_step: @nudged != twig)
+  @nudged = twig
+}
+
+pub fn start_over() {
+  start = starting_nest(@level)
+  change(it => it = start)
+}
+
+pub fn undo() {
+  interrupt()
+  @history.undo(edit @settled)
+}
+
+pub fn redo() {
+  interrupt()
+  @history.redo(edit @settled)
+}
 
 // A second finger is ignored.
 pub fn press(pointer: Int, point: Vector, reach: F64) {
@@ -70,8 +104,16 @@ pub fn stop_working() {
   @pointed_out = none
 }
 
-fn change(make_change: fn(edit Nest)) {
+fn change(make_change: fn(edit Nest), is_new_step: Bool = true) {
+  interrupt()
+  before = copy @settled
+  make_change(edit @settled)
+  if is_new_step and @settled != before { @history.record(before) }
+}
+
+// Ends any lift, drag or run of nudges, since the nest is about to change under it.
+fn interrupt() {
   lifting.put_down()
   let_go()
-  make_change(edit @settled)
+  @nudged = none
 }

@@ -1,0 +1,73 @@
+import test_tabs
+import ./player {
+  board, drag, grips_drawn, has_tip_at, mend_first_nest, open_level, press_at, report,
+}
+
+with test_tabs
+
+test "keys slide and turn a twig, and a run of them is undone at once" {
+  tab = open_level(3)
+  tab.focus("Twig 1, spare")
+  for key in ["left", "left", "up", "shift+down", "shift+down", "shift+down", "shift+down"] {
+    tab.press(key)
+  }
+
+  expect has_tip_at(tab, 0, 327.0, 213.0)
+  for _ in 0..9 { tab.press("e") }
+  expect has_tip_at(tab, 0, 127.0, -25.0)
+  tab.press("ctrl+z")
+  expect has_tip_at(tab, 0, 347.0, 219.0) and tab.is_disabled("Undo")
+  tab.press("ctrl+shift+z")
+  expect has_tip_at(tab, 0, 127.0, -25.0)
+}
+
+test "a nest can be mended with no pointer" {
+  tab = open_level(1)
+  tab.press_in("Twig 3, loose", "enter")
+  expect tab.is_focused("under twig 4")
+  tab.press("tab")
+  tab.press("enter")
+  expect grips_drawn(tab) == [6, 0, 0, 0]
+  tab.press("l")
+  expect report(tab)[0] == "Lifting…"
+}
+
+test "a key that interrupts a drag puts the twig back" {
+  key = each("escape", "ctrl+z", "l")
+  tab = open_level(3)
+  press_at(tab, 366.0, 0.0)
+  tab.point_at(board(), 0.0, 0.0)
+  tab.press(key)
+  tab.point_at(board(), 20.0, 0.0)
+  tab.pointer_up()
+  expect has_tip_at(tab, 0, 347.0, 219.0) and tab.is_disabled("Undo")
+}
+
+test "a drag is one step, and starting over can be undone" {
+  tab = open_level(3)
+  expect tab.is_disabled("Start over")
+  drag(tab, (366.0, 0.0), (0.0, 0.0))
+  tab.click("Start over")
+  expect grips_drawn(tab) == [0, 0, 0, 7]
+  tab.click("Undo")
+  expect grips_drawn(tab) == [0, 0, 1, 6]
+  tab.click("Undo")
+  expect grips_drawn(tab) == [0, 0, 0, 7] and tab.is_disabled("Undo")
+}
+
+test "an undo during a lift puts the nest down first" {
+  tab = open_level(1)
+  mend_first_nest(tab)
+  tab.click("Lift the nest")
+  tab.click("Undo")
+  test_tabs.wait(6s)
+  expect report(tab)[0] == "One wrong crossing" and grips_drawn(tab) == [0, 4, 2, 0]
+}
+
+test "one level's steps can't be undone in another" {
+  tab = open_level(1)
+  mend_first_nest(tab)
+  expect tab.is_enabled("Undo")
+  player.go_to_level(tab, 2)
+  expect tab.is_disabled("Undo")
+}
