@@ -58,6 +58,28 @@ h1 em {
   border-radius: 50% / 60% 60% 42% 42%;
 }
 
+.level-egg.built {
+  border: 1px solid #a98a68;
+  background:
+    radial-gradient(circle at 25% 72%, #a9563a 1px, transparent 1.5px),
+    radial-gradient(circle at 55% 86%, #a9563a 1px, transparent 1.5px),
+    radial-gradient(circle at 79% 64%, #a9563a 1px, transparent 1.5px),
+    radial-gradient(circle at 35% 30%, #fffaf0 40%, #e6cfb8);
+  color: #3a2a1c;
+}
+
+.level-egg svg {
+  position: absolute;
+  top: -0.25rem;
+  right: -0.35rem;
+  box-sizing: border-box;
+  width: 1.05rem;
+  height: 1.05rem;
+  padding: 0.15rem;
+  border-radius: 50%;
+  background: #f2c14e;
+}
+
 .table {
   display: grid;
   grid-template-columns: minmax(0, 1fr) 21.5rem;

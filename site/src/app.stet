@@ -1,10 +1,13 @@
 // A puzzle in which the player weaves a wren's nest from loose twigs.
+import icons { Icon }
 import widgets/tabs
+import widgets/tooltips { Tooltips }
 import ./board { Board }
 import ./game
 import ./keys
 import ./level { Level }
 import ./panel { Panel }
+import ./progress
 import ./toolbar { Toolbar }
 
 view Page() {
@@ -20,6 +23,7 @@ view Page() {
       </div>
       <Panel/>
     </tabs.Panel>
+    <Tooltips/>
   </main>
 }
 
@@ -32,7 +36,27 @@ view LevelTabs() {
     on.select={game.open(value)}
   >
     view label(level) {
-      <span class="level-egg" role="img" aria-label={level.title}>"{level.number()}"</span>
+      <LevelEgg level={level}/>
     }
   </tabs.Tabs>
+}
+
+view LevelEgg(level: Level) {
+  live best = progress.best_award(level)
+  live label = match @best {
+    :nothing => "{level.title}"
+    :egg => "{level.title}, built"
+    :feather => "{level.title}, built with a feather"
+  }
+
+  <span
+    class="level-egg"
+    class.built={@best != :nothing}
+    role="img"
+    aria-label={@label}
+    data-tip={@label}
+  >
+    "{level.number()}"
+    if @best == :feather { <Icon name={icons.feather}/> }
+  </span>
 }

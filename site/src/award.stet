@@ -1,4 +1,5 @@
 // What a nest earns when it's lifted.
+import json { Json }
 import ./egg { Verdict }
 import ./layouts { starting_nest }
 import ./level { Level }
@@ -7,6 +8,7 @@ import ./trial { spare_twigs }
 
 // These go from worst to best.
 pub type Award = nothing | egg | feather
+pub Award is Json
 
 pub fn Award.or_better(self, other: Award) -> Award {
   if Int(other) > Int(self) { other } else { self }

@@ -1,10 +1,12 @@
 // Where twigs cross, whichever of them is on top.
+import json { Json }
 import ./arc { Arc }
 import ./vector { Vector }
 
 // Names the crossing at which the second twig passes from the first one's left to its right. There
 // is at most one, so a crossing keeps its name while the twigs slide about.
 pub data Pair { first: Int, second: Int } where first != second
+pub Pair is Json
 
 pub fn Pair.has(self, twig: Int) -> Bool { twig == @first or twig == @second }
 

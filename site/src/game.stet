@@ -6,10 +6,11 @@ import ./layouts { starting_nest }
 import ./level { Level }
 import ./lifting
 import ./nest { Nest }
+import ./progress
 import ./trial
 import ./vector { Vector }
 
-pub var level = Level.crossing
+pub var level = progress.last_level()
 pub var chosen: Int? = none
 pub var gesture: Gesture? = none
 pub var shows_holes = false
@@ -18,7 +19,7 @@ pub var shows_holes = false
 pub var pointed_out: Pair? = none
 
 // A drag doesn't touch this until it's let go, so one that's interrupted leaves no trace.
-var settled = starting_nest(@level)
+var settled = progress.nest_of(@level)
 var history = History<Nest>.new()
 
 // If the latest change was a key's nudge, this is its twig. A run of those is undone as one.
@@ -31,10 +32,21 @@ pub live can_redo = @history.can_redo()
 pub live is_untouched = @settled == starting_nest(@level)
 
 pub fn open(next: Level) {
+  if next == @level { return }
+  @level = next
+  progress.save_level(next)
+  load()
+}
+
+// Another tab has saved something, which may be a change to this nest.
+pub fn catch_up() {
+  if progress.nest_of(@level) != @settled { load() }
+}
+
+fn load() {
   interrupt()
   stop_working()
-  @level = next
-  @settled = starting_nest(next)
+  @settled = progress.nest_of(@level)
   @history.clear()
 }
 
@@ -62,11 +74,13 @@ pub fn start_over() {
 pub fn undo() {
   interrupt()
   @history.undo(edit @settled)
+  save()
 }
 
 pub fn redo() {
   interrupt()
   @history.redo(edit @settled)
+  save()
 }
 
 // A second finger is ignored.
@@ -108,8 +122,12 @@ fn change(make_change: fn(edit Nest), is_new_step: Bool = true) {
   interrupt()
   before = copy @settled
   make_change(edit @settled)
-  if is_new_step and @settled != before { @history.record(before) }
+  if @settled == before { return }
+  if is_new_step { @history.record(before) }
+  save()
 }
+
+fn save() { progress.save_nest(@level, @settled) }
 
 // Ends any lift, drag or run of nudges, since the nest is about to change under it.
 fn interrupt() {

@@ -1,4 +1,5 @@
 // The puzzles, in the order that they're played.
+import json { Json }
 import ./twig { Bend, Length }
 
 // What a nest has to stay within to earn a feather.
@@ -23,6 +24,8 @@ pub table Level | title: Str | twigs: Int | length: Length | bend: Bend | ring: 
   kindling | "Kindling"              | 12 | 240 | 20  | 100.0 | 2 | :twigs(8)
   clutch   | "A full clutch"         | 14 | 500 | 60  | 190.0 | 6 | :twigs(10)
 }
+
+pub Level is Json
 
 pub fn Level.number(self) -> Int { Int(self) + 1 }
 pub fn Level.next(self) -> Level? { Level.all.get(Int(self) + 1) }

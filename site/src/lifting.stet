@@ -1,6 +1,7 @@
 // Plays out a lift. Its outcome is worked out at the start, and then shown a little at a time.
 import ./award { Award, award_for }
 import ./game
+import ./progress
 import ./trial { Trial }
 
 pub type Stage = shedding | lining | laying | done
@@ -30,6 +31,7 @@ pub action lift() {
     enter(:lining)
     await sleep(1s)
     enter(:laying)
+    progress.save_award(game.level, earned)
     await sleep(2s)
 
     // Whoever has just lost an egg will want to see the hole while they mend it.

@@ -52,6 +52,7 @@ h2 {
   padding: 0;
 }
 
+.feather,
 .tally li {
   display: grid;
   grid-template-columns: 3.2rem 1fr;
@@ -60,8 +61,25 @@ h2 {
   line-height: 1.35;
 }
 
+.feather > :first-child,
 .tally li > :first-child {
   grid-row: span 2;
+}
+
+.feather span {
+  display: grid;
+  place-items: center;
+  height: 2.1rem;
+  border: 1.5px dashed var(--rule);
+  border-radius: 0.5rem;
+  color: var(--muted-foreground);
+  transition: background 0.5s, color 0.5s;
+}
+
+.earned span {
+  border-color: transparent;
+  background: #f2c14e;
+  color: #4b2b14;
 }
 
 .swatch {

@@ -1,7 +1,10 @@
 // The card beside the mailbox, which says what to do and how it went.
 import icons { Icon }
+import ./award { spent }
 import ./game
+import ./level { Level }
 import ./lifting { Scene }
+import ./progress
 import ./side_view { SideView }
 import ./trial { Grip }
 import ./words
@@ -24,6 +27,7 @@ pub view Panel() {
       </div>
     </div>
     <Actions/>
+    <Feather/>
     <ul class="tally">
       <Tally grip={:held} meaning="Over, under, over, on held twigs."/>
       <Tally grip={:slipping} meaning="Relies on a twig that will fall."/>
@@ -52,7 +56,20 @@ view Report(scene: Scene) {
     :done => {
       <h2>{words.headline(verdict)}</h2>
       <p>{words.explanation(verdict, scene.trial.kept.size, game.level)}</p>
+      if scene.is_won() { <Farewell/> }
     }
+  }
+}
+
+view Farewell() {
+  live awards = Level.all.map(level => progress.best_award(level))
+
+  if not @awards.has(:nothing) {
+    <p>
+      <strong>
+        "Every nest is built, with {@awards.count(best => best == :feather)} of {@awards.size} feathers."
+      </strong>
+    </p>
   }
 }
 
@@ -74,6 +91,18 @@ view Actions() {
       </button>
     }
   </div>
+}
+
+view Feather() {
+  live is_earned = lifting.scene is some(scene) and scene.is_won() and scene.award == :feather
+
+  <p class="feather" class.earned={@is_earned}>
+    <span><Icon name={icons.feather}/></span>
+    <strong>
+      if @is_earned { "You've earned a feather!" } else { {words.dare(game.level.challenge)} }
+    </strong>
+    <small>{words.so_far(game.level.challenge, spent(game.level, game.nest))}</small>
+  </p>
 }
 
 view Tally(grip: Grip, meaning: Str) {

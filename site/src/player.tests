@@ -31,6 +31,12 @@ pub fn drag(tab: BrowserTab, from: (F64, F64), to: (F64, F64)) {
 // Flips the wrong crossing in the first level.
 pub fn mend_first_nest(tab: BrowserTab) { click_at(tab, 52.0, 46.0) }
 
+// Changes a crossing in the first level that makes no difference once it's mended.
+pub fn flip_needlessly(tab: BrowserTab) {
+  tab.focus("Twig 2, held")
+  tab.click(css(".passes button:first-child"))
+}
+
 // How many twigs are drawn as held, slipping, loose and spare.
 pub fn grips_drawn(tab: BrowserTab) -> List<Int> {
   ["held", "slipping", "loose", "spare"].map(grip => tab.count(css("#board .grip-{grip}")))

@@ -1,4 +1,5 @@
 // A twig's shape, and where it lies. Five units make a millimeter.
+import json { Json }
 import ./arc { Arc }
 import ./vector { Vector }
 
@@ -17,6 +18,7 @@ pub type Coordinate = Int where -1000 <= it <= 1000
 
 // Where a twig's middle is, and which way it points there, in degrees.
 pub data Pose { x: Coordinate, y: Coordinate, heading: Heading }
+pub Pose is Json
 
 pub fn Pose.middle(self) -> Vector { Vector { x: F64(@x), y: F64(@y) } }
 

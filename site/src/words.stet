@@ -1,6 +1,6 @@
 // What the page says about each level and each lift.
 import ./egg { Verdict }
-import ./level { Level }
+import ./level { Challenge, Level }
 
 pub table briefing(level: Level) -> Str {
   :crossing => "The wren's nest falls apart for want of one crossing. Click where the two white twigs cross, to swap over for under. Then lift it."
@@ -30,5 +30,22 @@ pub fn explanation(verdict: Verdict, kept: Int, level: Level) -> Text {
       "{kept} twigs held, but they leave {count.with_noun("hole", "holes")} wider than an egg."
     :ring_uncovered => "{kept} twigs held, but their mat doesn't cover all of the dotted ring."
     :safe => "{kept} twigs lifted as one, without a drop of glue. The wren has laid {level.eggs.with_noun("egg", "eggs")}."
+  }
+}
+
+pub fn dare(challenge: Challenge) -> Text {
+  match challenge {
+    :flips(limit) => "For a feather, flip only {limit.with_noun("crossing", "crossings")}."
+    :moves(limit) => "For a feather, move only {limit.with_noun("twig", "twigs")}."
+    :twigs(limit) => "For a feather, use only {limit} twigs."
+  }
+}
+
+pub fn so_far(challenge: Challenge, spent: Int?) -> Text {
+  count = spent else return "No twig may move, so undo that first."
+  match challenge {
+    :flips(_) => "{count} flipped so far"
+    :moves(_) => "{count} moved so far"
+    :twigs(_) => "{count} used so far"
   }
 }

@@ -1,0 +1,87 @@
+import test_tabs { BrowserTab, css, open_blank_tab, open_tab }
+import ./player {
+  drag, flip_needlessly, go_to_level, grips_drawn, has_tip_at, lift, mend_first_nest, open_level,
+  report,
+}
+
+with test_tabs
+
+fn feather_line(tab: BrowserTab) -> List<Text> { tab.texts(css(".feather :is(strong, small)")) }
+fn first_egg(tab: BrowserTab) -> Text { tab.name_of(css(".level-egg", text: "1")) }
+
+fn open_with(saved_text: Str) -> BrowserTab {
+  tab = open_blank_tab()
+  tab.store(:local, "nest-without-glue", saved_text)
+  tab.visit("/")
+  tab
+}
+
+test "each level's nest outlasts a reload, which opens the same level" {
+  tab = open_level(1)
+  mend_first_nest(tab)
+  go_to_level(tab, 3)
+  drag(tab, (366.0, 0.0), (0.0, 10.0))
+  drag(tab, (0.0, 10.0), (100.0, 10.0))
+  tab.click("Undo")
+  tab.reload()
+  expect has_tip_at(tab, 0, -19.0, 229.0)
+  expect feather_line(tab) == ["For a feather, use only 5 twigs.", "1 used so far"]
+  go_to_level(tab, 1)
+  expect grips_drawn(tab) == [6, 0, 0, 0]
+}
+
+test "a level keeps the best that it has earned" {
+  tab = open_level(1)
+  mend_first_nest(tab)
+  flip_needlessly(tab)
+  lift(tab)
+  expect feather_line(tab) == ["For a feather, flip only 1 crossing.", "2 flipped so far"]
+  expect first_egg(tab) == "One wrong crossing, built"
+
+  tab.click("Undo")
+  lift(tab)
+  expect feather_line(tab)[0] == "You've earned a feather!"
+
+  tab.click("Redo")
+  lift(tab)
+  tab.reload()
+  expect first_egg(tab) == "One wrong crossing, built with a feather"
+}
+
+test "a dropped egg earns nothing" {
+  tab = open_level(5)
+  lift(tab)
+  expect tab.count(css(".level-egg.built")) == 0
+}
+
+test "the last nest to be built ends with a count of feathers" {
+  others = Level.all[1..].map(level => {
+    "[\"{level.name}\", \"{if level.number() <= 3 { "feather" } else { "egg" }}\"]"
+  })
+
+  tab = open_with("\{\"awards\": [{others.join(", ")}]}")
+  mend_first_nest(tab)
+  lift(tab)
+  expect report(tab)[2] == "Every nest is built, with 3 of 9 feathers."
+}
+
+test "a second tab follows the first, and can't undo its work" {
+  (first, second) = (open_tab("/"), open_tab("/"))
+  mend_first_nest(second)
+  expect grips_drawn(first) == [6, 0, 0, 0]
+  flip_needlessly(first)
+  expect feather_line(second)[1] == "2 flipped so far" and second.is_disabled("Undo")
+}
+
+test "a damaged save gives a fresh nest" {
+  tab = open_with(each("not JSON", `{"nests": [["crossing", {"poses": [], "raised": []}]]}`))
+  expect grips_drawn(tab) == [0, 4, 2, 0]
+}
+
+test "the game goes on when nothing can be saved" {
+  tab = open_level(1)
+  tab.set_storage_full(true)
+  mend_first_nest(tab)
+  lift(tab)
+  expect report(tab)[0] == "It holds!"
+}
