@@ -14,3 +14,12 @@ test "another level has its own twigs and ring" {
   expect tab.count(css("#board .grip-held")) == 9 and tab.count(css("#board .grip-spare")) == 3
   expect tab.attribute(css(".ring"), "r") == "90"
 }
+
+test "the rules open and close, and keys don't reach the nest behind them" {
+  tab = open_tab("/")
+  tab.click("How to play")
+  expect tab.has_text(css("dialog"), "Turn left")
+  tab.press("l")
+  tab.press("escape")
+  expect tab.count(css("dialog")) == 0 and tab.is_visible("Lift the nest")
+}

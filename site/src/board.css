@@ -44,3 +44,21 @@
   outline: none;
   pointer-events: none;
 }
+
+.chalk {
+  fill: none;
+  stroke: #8fe3ff55;
+  stroke-width: 7;
+  stroke-dasharray: 16 7;
+}
+
+.beacon {
+  fill: none;
+  stroke: #8fe3ff;
+  stroke-width: 3;
+  animation: beckon 0.8s ease-in-out 12 alternate;
+}
+
+@keyframes beckon {
+  to { scale: 1.35; }
+}

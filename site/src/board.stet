@@ -2,6 +2,7 @@
 import ./egg_view { Holes }
 import ./game
 import ./gesture { Target, handles, target_at }
+import ./hint
 import ./lifted_view { LiftedNest }
 import ./lifting
 import ./paths
@@ -72,11 +73,17 @@ view NestOnFloor(hovered: Target?) {
     <Holes found={Trial.of(game.nest, game.level.ring).egg_test} ring={game.level.ring}/>
   }
   <circle class="ring" r={game.level.ring}/>
+  if game.shows_hint {
+    <path class="chalk" d={paths.center_lines(hint.twigs_to_lay(game.level))}/>
+  }
   if game.chosen is some(id) {
     <path class="glow" d={paths.center_line(game.nest.twigs[id].arc())}/>
   }
   <WovenTwigs nest={game.nest} shown={game.nest.twigs} grips={game.grips}/>
   for twig in game.nest.twigs { <TabStop twig={twig}/> }
+  if game.shows_hint and hint.crossing_to_flip(game.level, game.nest) is some(found) {
+    <g transform={paths.translate(found.point)}><circle class="beacon" r="22"/></g>
+  }
   for found in game.nest.crossings() {
     if (hovered == some(:crossing(found)) or game.pointed_out == found.pair) and not is_dragging() {
       <circle class="halo" r="17" transform={paths.translate(found.point)}/>

@@ -14,6 +14,7 @@ pub var level = progress.last_level()
 pub var chosen: Int? = none
 pub var gesture: Gesture? = none
 pub var shows_holes = false
+pub var shows_hint = is_first_lesson()
 
 // This is the crossing whose button in the side view has the pointer or the focus.
 pub var pointed_out: Pair? = none
@@ -34,6 +35,7 @@ pub live is_untouched = @settled == starting_nest(@level)
 pub fn open(next: Level) {
   if next == @level { return }
   @level = next
+  @shows_hint = is_first_lesson()
   progress.save_level(next)
   load()
 }
@@ -51,6 +53,13 @@ fn load() {
 }
 
 pub fn show_holes(is_on: Bool) { @shows_holes = is_on }
+
+pub fn show_hint(is_on: Bool) { @shows_hint = is_on }
+
+// A newcomer is shown where to click.
+fn is_first_lesson() -> Bool {
+  @level == :crossing and progress.best_award(@level) == :nothing
+}
 
 pub fn point_out(pair: Pair?) { @pointed_out = pair }
 

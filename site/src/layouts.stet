@@ -80,7 +80,7 @@ pub fn starting_nest(level: Level) -> Nest {
   nest
 }
 
-fn cut_twig(level: Level, pose: Pose) -> Twig {
+pub fn cut_twig(level: Level, pose: Pose) -> Twig {
   Twig { id: 0, length: level.length, bend: level.bend, pose }
 }
 

@@ -1,5 +1,6 @@
 import icons { Icon }
 import ./game
+import ./help { Help }
 
 pub view Toolbar() {
   <div class="toolbar">
@@ -23,5 +24,15 @@ pub view Toolbar() {
       />
       "Show holes"
     </label>
+    <label>
+      <input
+        type="checkbox"
+        role="switch"
+        checked={game.shows_hint}
+        on.change={game.show_hint(checked)}
+      />
+      "Hint"
+    </label>
+    <Help/>
   </div>
 }

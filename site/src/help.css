@@ -1,0 +1,13 @@
+.help {
+  width: 38rem;
+}
+
+h2 {
+  font-family: var(--font-heading);
+  font-size: 1.7rem;
+  outline: none;
+}
+
+p {
+  color: inherit;
+}

@@ -1,0 +1,35 @@
+import icons { Icon }
+import widgets/dialog { Dialog }
+import widgets/shortcuts
+import ./keys
+
+pub view Help() {
+  var is_open = false
+
+  <button class="ghost" on.click={@is_open = true}>
+    <Icon name={icons.book_open}/>"How to play"
+  </button>
+  if @is_open {
+    <Dialog class="help" aria-label="How to play" on.close={@is_open = false}>
+      <h2 tabindex="-1" autofocus>"How to play"</h2>
+      <p>
+        <strong>"Weave. "</strong>
+        "Drag a twig by its middle to slide it, or by an end to turn it. It lands on top of whatever it meets. Click a crossing to swap over for under."
+      </p>
+      <p>
+        <strong>"Lift. "</strong>
+        "A twig is held if any three crossings along it go over, under, over, or the reverse. Only crossings with held twigs count, so one loose twig can free the rest."
+      </p>
+      <p>
+        <strong>"Mind the egg. "</strong>
+        "The twigs that are left have to enclose the dotted ring, and leave no hole anywhere that an egg could slip through. A long, thin hole is fine."
+      </p>
+      <h3>"Keys"</h3>
+      <p>"Tab chooses a twig, and Enter goes to its crossings. Hold Shift for smaller steps."</p>
+      <shortcuts.Sheet commands={keys.twig_keys + keys.nest_keys}/>
+      <footer>
+        <button class="primary" on.click={@is_open = false}>"Back to the nest"</button>
+      </footer>
+    </Dialog>
+  }
+}

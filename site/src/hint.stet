@@ -1,0 +1,21 @@
+// A nudge toward each level's own answer.
+import ./crossing { Crossing }
+import ./layouts { answer_flips, answer_poses, cut_twig, starting_nest }
+import ./level { Level }
+import ./nest { Nest }
+import ./twig { Twig }
+
+// Weaving these in is left to the player.
+pub fn twigs_to_lay(level: Level) -> List<Twig> {
+  answer_poses(level).map(pose => cut_twig(level, pose))
+}
+
+// A crossing at which the nest differs from the answer, which may be one of the player's own flips.
+pub fn crossing_to_flip(level: Level, nest: Nest) -> Crossing? {
+  if level.challenge is not :flips(_) { return none }
+  var answer = starting_nest(level)
+  for pair in answer_flips(level) { answer.flip(pair) }
+  known = answer.crossings().map(found => found.pair)
+  nest.crossings()
+    .first_where(found => known.has(found.pair) and nest.top(found.pair) != answer.top(found.pair))
+}
