@@ -9,12 +9,12 @@
 }
 
 body {
-  min-height: 100dvh;
   background: radial-gradient(circle at 30% 0, light-dark(#f8f3da, #26301f), light-dark(#d7e3bb, #131a12) 85%);
 }
 
 main {
   max-width: 110rem;
+  min-height: 100dvh;
   margin: auto;
   padding: 0.75rem 1.25rem;
   overflow: clip;
@@ -82,7 +82,7 @@ h1 em {
 
 .table {
   display: grid;
-  grid-template-columns: minmax(0, 1fr) 21.5rem;
+  grid-template-columns: minmax(0, 1fr) min(22rem, 42%);
   align-items: start;
   gap: 0.75rem 1.25rem;
   margin: 0;
@@ -91,7 +91,7 @@ h1 em {
 
 /* The mailbox is as large as it can be without making the page scroll. */
 .stage {
-  width: min(100%, max(32rem, (100dvh - 9.5rem) * 10 / 7));
+  width: min(100%, max(26rem, (100dvh - 9.5rem) * 10 / 7));
   margin-inline: auto;
 }
 
@@ -114,6 +114,40 @@ h1 em {
 
 .grip-held {
   --bark: #bb7140;
+}
+
+.upright {
+  rotate: 90deg;
+}
+
+.upright .stays-level {
+  rotate: -90deg;
+}
+
+@media (max-width: 56rem) and (orientation: portrait) {
+  main {
+    padding-inline: 0.75rem;
+  }
+
+  .masthead [role="tablist"] {
+    flex: 1 1 22rem;
+    justify-content: space-between;
+  }
+
+  .masthead [role="tab"] {
+    padding-inline: 0.1rem;
+  }
+
+  .table {
+    grid-template: "story" "board" "actions" "tools" "side" / minmax(0, 34rem);
+    justify-content: center;
+  }
+
+  .stage { display: contents; }
+  #board { grid-area: board; }
+  .actions { grid-area: actions; }
+  .toolbar { grid-area: tools; }
+  .side-view { grid-area: side; }
 }
 
 @media (prefers-reduced-motion: reduce) {

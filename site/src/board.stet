@@ -1,4 +1,5 @@
 // The picture of the mailbox and all that's in it, and the pointer's way into the game.
+import ./camera { point_of }
 import ./egg_view { Holes }
 import ./game
 import ./gesture { Target, handles, target_at }
@@ -10,17 +11,6 @@ import ./scenery { Mailbox }
 import ./trial { Trial }
 import ./twig { Twig }
 import ./twig_view { WovenTwigs }
-import ./vector { Vector }
-
-const width = 1000.0
-const height = 700.0
-
-// The floor's middle is this far from the picture's top and left edges.
-const margin = 350.0
-
-fn point_of(event: PointerEvent) -> Vector {
-  Vector { x: event.x, y: event.y } * (width / event.width) - margin
-}
 
 fn reach_of(event: PointerEvent) -> F64 {
   if event.touch { 30.0 } else { 17.0 }
@@ -36,7 +26,7 @@ pub view Board() {
 
   <svg
     id="board"
-    viewBox="{-margin} {-margin} {width} {height}"
+    viewBox={camera.view_box}
     role="group"
     aria-label="The mailbox"
     tabindex="-1"
@@ -50,12 +40,14 @@ pub view Board() {
     on.pointercancel={game.let_go()}
     on.pointerleave={@hover = none}
   >
-    <g class="mailbox" class.far={lifting.scene is not none}><Mailbox/></g>
-    if lifting.scene is some(scene) {
-      <LiftedNest scene={scene}/>
-    } else {
-      <NestOnFloor hovered={@hovered}/>
-    }
+    <g class.upright={camera.is_upright}>
+      <g class="mailbox" class.far={lifting.scene is not none}><Mailbox/></g>
+      if lifting.scene is some(scene) {
+        <LiftedNest scene={scene}/>
+      } else {
+        <NestOnFloor hovered={@hovered}/>
+      }
+    </g>
   </svg>
 }
 

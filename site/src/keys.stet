@@ -1,4 +1,5 @@
 import widgets/shortcuts { Command, Listener }
+import ./camera
 import ./game
 import ./lifting
 import ./vector { Vector }
@@ -38,7 +39,7 @@ live commands = if game.chosen is none { nest_keys } else { twig_keys + fine_key
 pub fn press(event: KeyEvent) {
   pressed = @listener.press(event, @commands) else return
   match pressed {
-    :slide(x, y) => game.nudge(Vector { x, y }, 0)
+    :slide(x, y) => game.nudge(camera.on_the_floor(Vector { x, y }), 0)
     :turn(degrees) => game.nudge(Vector {}, degrees)
     :let_go => game.stop_working()
     :lift => if not event.repeat { lifting.lift_or_put_down() }

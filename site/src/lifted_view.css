@@ -48,6 +48,6 @@
 }
 
 @keyframes arrive {
-  from { opacity: 0; translate: 190px -90px; rotate: -20deg; }
+  from { opacity: 0; translate: 380px -220px; rotate: -20deg; }
   70% { opacity: 1; translate: 0 4px; }
 }

@@ -38,8 +38,12 @@ pub view LiftedNest(scene: Scene) {
     }
   </g>
   if scene.is_won() {
-    <g transform="translate(270 -120) scale(2.1)">
-      <g class="arriving"><Wren is_singing={true}/></g>
+    <g transform="translate(390 0)">
+      <g class="stays-level">
+        <g class="arriving">
+          <g transform="scale(2.1) translate(-60 -52)"><Wren is_singing={true}/></g>
+        </g>
+      </g>
     </g>
   }
 }

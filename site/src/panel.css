@@ -1,5 +1,4 @@
 .panel {
-  position: relative;
   display: grid;
   gap: 1rem;
   margin-top: 3.6rem;
@@ -12,7 +11,8 @@
 
 /* The button below stays still as the words change. */
 .story {
-  min-height: 10rem;
+  position: relative;
+  min-height: 10.5rem;
 }
 
 .story p {
@@ -58,6 +58,7 @@ h2 {
   grid-template-columns: 3.2rem 1fr;
   align-items: center;
   column-gap: 0.75rem;
+  margin: 0;
   line-height: 1.35;
 }
 
@@ -90,8 +91,8 @@ h2 {
 
 .perch {
   position: absolute;
-  right: 1rem;
-  bottom: calc(100% - 3px);
+  right: 0;
+  bottom: calc(100% + 1.25rem - 2px);
   width: 4.6rem;
   overflow: visible;
   transition: opacity 0.3s, translate 0.3s;
@@ -100,4 +101,38 @@ h2 {
 .perch.flown {
   opacity: 0;
   translate: -4rem -1rem;
+}
+
+/* On a phone the card comes apart, so that its words go above the mailbox and the rest below. */
+@media (max-width: 56rem) and (orientation: portrait) {
+  .panel {
+    display: contents;
+  }
+
+  .story {
+    min-height: 7rem;
+  }
+
+  .story p {
+    font-size: 0.9rem;
+    line-height: 1.35;
+  }
+
+  .story .eyebrow {
+    display: none;
+  }
+
+  h2 {
+    font-size: 1.3rem;
+  }
+
+  .perch {
+    top: -0.4rem;
+    width: 2.6rem;
+  }
+
+  .actions {
+    position: sticky;
+    bottom: 0.5rem;
+  }
 }

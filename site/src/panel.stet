@@ -14,8 +14,10 @@ live is_won = lifting.scene is some(scene) and scene.is_won()
 
 pub view Panel() {
   <aside class="panel">
-    <svg class="perch" class.flown={@is_won} viewBox="0 0 120 104" aria-hidden="true"><Wren/></svg>
     <div class="story">
+      <svg class="perch" class.flown={@is_won} viewBox="0 0 120 104" aria-hidden="true">
+        <Wren/>
+      </svg>
       <p class="eyebrow">"Nest {game.level.number()}"</p>
       <div role="status">
         if lifting.scene is some(scene) {
