@@ -27,13 +27,12 @@ pub fn target_at(nest: Nest, chosen: Int?, point: Vector, reach: F64) -> Target?
   }
 
   nearest = try nest.twigs.min_by(twig => twig.arc().distance_to(point))
-  line = nearest.arc()
-  if line.distance_to(point) > reach { return none }
-  if line.along(point).abs() > line.half_length - end_length {
-    :end(nearest.id)
-  } else {
-    :body(nearest.id)
-  }
+  if nearest.arc().distance_to(point) > reach { return none }
+  if is_at_an_end(nearest, point) { :end(nearest.id) } else { :body(nearest.id) }
+}
+
+fn is_at_an_end(twig: Twig, point: Vector) -> Bool {
+  twig.arc().along(point).abs() > twig.arc().half_length - end_length
 }
 
 // A press of the pointer, which is a click until it has gone further than `slack`.
@@ -67,7 +66,7 @@ pub fn Gesture.follow(edit self, point: Vector) {
 pub fn Gesture.applied_to(self, take nest: Nest) -> Nest {
   to = @dragged_to else return nest
   held = nest.twigs[@twig]
-  moved = if @target is :end(_) {
+  moved = if is_at_an_end(held, @from) {
     turn = (to - held.pose.middle()).degrees() - (@from - held.pose.middle()).degrees()
     held.turned(turn.round().to_int_clamped(-360, 360))
   } else {
