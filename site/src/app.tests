@@ -23,3 +23,11 @@ test "the rules open and close, and keys don't reach the nest behind them" {
   tab.press("escape")
   expect tab.count(css("dialog")) == 0 and tab.is_visible("Lift the nest")
 }
+
+test "sound stays off once it's switched off" {
+  tab = open_tab("/")
+  expect tab.is_checked("Sound")
+  tab.click("Sound")
+  tab.reload()
+  expect not tab.is_checked("Sound")
+}

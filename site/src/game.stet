@@ -7,6 +7,7 @@ import ./level { Level }
 import ./lifting
 import ./nest { Nest }
 import ./progress
+import ./sound
 import ./trial
 import ./vector { Vector }
 
@@ -63,7 +64,10 @@ fn is_first_lesson() -> Bool {
 
 pub fn point_out(pair: Pair?) { @pointed_out = pair }
 
-pub fn flip(pair: Pair) { change(it => it.flip(pair)) }
+pub fn flip(pair: Pair) {
+  change(it => it.flip(pair))
+  sound.twang()
+}
 
 pub fn choose(twig: Int) { @chosen = twig }
 
@@ -112,10 +116,12 @@ pub fn drag(pointer: Int, point: Vector) {
 pub fn release(pointer: Int) {
   ended = @gesture else return
   if ended.pointer != pointer { return }
-  if ended.dragged_to is none and ended.target is :crossing(found) {
-    flip(found.pair)
-  } else {
+  let_go()
+  if ended.dragged_to is not none {
     change(it => it = ended.applied_to(it))
+    sound.clatter(ended.twig)
+  } else if ended.target is :crossing(found) {
+    flip(found.pair)
   }
 }
 

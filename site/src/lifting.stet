@@ -2,6 +2,7 @@
 import ./award { Award, award_for }
 import ./game
 import ./progress
+import ./sound
 import ./trial { Trial }
 
 pub type Stage = shedding | lining | laying | done
@@ -24,6 +25,7 @@ pub action lift() {
 
   for twig in outcome.falls {
     if edit @scene is some(now) { now.fallen.push(twig) }
+    sound.clatter(twig, delay: 0.4)
     await sleep(500ms)
   }
 
@@ -32,6 +34,7 @@ pub action lift() {
     await sleep(1s)
     enter(:laying)
     progress.save_award(game.level, earned)
+    if earned == :nothing { sound.splat(1.3) }
     await sleep(2s)
 
     // Whoever has just lost an egg will want to see the hole while they mend it.
@@ -39,6 +42,7 @@ pub action lift() {
   }
 
   enter(:done)
+  if earned != :nothing { sound.sing() }
 }
 
 fn enter(stage: Stage) {

@@ -1,6 +1,7 @@
 import icons { Icon }
 import ./game
 import ./help { Help }
+import ./sound
 
 pub view Toolbar() {
   <div class="toolbar">
@@ -15,24 +16,15 @@ pub view Toolbar() {
         <Icon name={icons.rotate_ccw}/>"Start over"
       </button>
     </div>
-    <label>
-      <input
-        type="checkbox"
-        role="switch"
-        checked={game.shows_holes}
-        on.change={game.show_holes(checked)}
-      />
-      "Show holes"
-    </label>
-    <label>
-      <input
-        type="checkbox"
-        role="switch"
-        checked={game.shows_hint}
-        on.change={game.show_hint(checked)}
-      />
-      "Hint"
-    </label>
+    <Switch label="Show holes" is_on={game.shows_holes} on.switch={game.show_holes(value)}/>
+    <Switch label="Hint" is_on={game.shows_hint} on.switch={game.show_hint(value)}/>
+    <Switch label="Sound" is_on={sound.is_on} on.switch={sound.switch(value)}/>
     <Help/>
   </div>
+}
+
+view Switch(label: Str, is_on: Bool, on.switch: Bool) {
+  <label>
+    <input type="checkbox" role="switch" checked={is_on} on.change={on.switch(checked)}/>{label}
+  </label>
 }
