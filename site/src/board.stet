@@ -7,7 +7,7 @@ import ./hint
 import ./lifted_view { LiftedNest }
 import ./lifting
 import ./paths
-import ./scenery { Mailbox }
+import ./scenery { Mailbox, NoteOnTheDoor }
 import ./trial { Trial }
 import ./twig { Twig }
 import ./twig_view { WovenTwigs }
@@ -41,7 +41,11 @@ pub view Board() {
     on.pointerleave={@hover = none}
   >
     <g class.upright={camera.is_upright}>
-      <g class="mailbox" class.far={lifting.scene is not none}><Mailbox/></g>
+      <g class="mailbox" class.far={lifting.scene is not none}>
+        <Mailbox/>
+        // A level that's all about flips has no spare twigs to put there.
+        if game.level.challenge is :flips(_) { <NoteOnTheDoor/> }
+      </g>
       if lifting.scene is some(scene) {
         <LiftedNest scene={scene}/>
       } else {

@@ -60,3 +60,9 @@
   stroke: #dcebc077;
   stroke-width: 1.2;
 }
+
+.note {
+  fill: #33456b;
+  font: italic 19px var(--font-heading);
+  text-anchor: middle;
+}

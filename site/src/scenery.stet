@@ -77,3 +77,16 @@ view Ivy(transform: Str) {
     }
   </g>
 }
+
+pub view NoteOnTheDoor() {
+  <g transform="translate(456 0) rotate(-5)">
+    <g class="note stays-level">
+      <rect x="-97" y="-74" width="200" height="156" fill="#0003"/>
+      <rect x="-100" y="-78" width="200" height="156" fill="#ece1c2"/>
+      <rect x="-34" y="-90" width="68" height="24" fill="#fff7" transform="rotate(3)"/>
+      <text y="-22" font-size="25" font-weight="bold">"Wren nesting!"</text>
+      <text y="14">"Please leave letters"</text>
+      <text y="42">"on the porch. Again."</text>
+    </g>
+  </g>
+}

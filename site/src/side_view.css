@@ -8,12 +8,6 @@
   font-size: 0.8rem;
 }
 
-.invitation {
-  display: grid;
-  place-items: center;
-  height: 100%;
-}
-
 h3 {
   font-size: 0.85rem;
 }

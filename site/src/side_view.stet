@@ -3,6 +3,7 @@
 import ./crossing { Pair, crossings_along }
 import ./game
 import ./holding { Pass }
+import ./trial { Grip }
 
 const width = 300.0
 const level_line = 28.0
@@ -15,9 +16,17 @@ pub view SideView() {
     if game.chosen is some(twig) {
       <Profile twig={twig}/>
     } else {
-      <p class="invitation">"Pick a twig to see it from the side."</p>
+      <Example/>
     }
   </section>
+}
+
+view Example() {
+  live passes = [true, false, true].map(is_over => Pass { other: 0, is_over })
+
+  <h3>"Over, under, over holds a twig"</h3>
+  <Wave passes={@passes} grip={:held} grips={[:held]}/>
+  <div class="passes"><p>"Pick one of yours to see it from the side."</p></div>
 }
 
 view Profile(twig: Int) {
@@ -25,23 +34,28 @@ view Profile(twig: Int) {
   live passes = @crossings.map(found => game.nest.pass(twig, found.pair))
 
   <h3>"Twig {twig + 1} is {game.grips[twig].name}"</h3>
-  <svg viewBox="0 0 {width} 56" aria-hidden="true">
-    for at, pass in @passes key at {
-      <circle
-        class="cut-end grip-{game.grips[pass.other].name}"
-        cx={column(at, @passes.size)}
-        cy={level_line}
-        r="6"
-      />
-    }
-    <path class="profile grip-{game.grips[twig].name}" d={wave(@passes)}/>
-  </svg>
+  <Wave passes={@passes} grip={game.grips[twig]} grips={game.grips}/>
   <div class="passes">
     if @crossings.is_empty() { <p>"It crosses nothing yet."</p> }
     for at, found in @crossings {
       <PassButton pair={found.pair} pass={@passes[at]} has_caption={@passes.size <= most_captions}/>
     }
   </div>
+}
+
+// `grip` is this twig's own, and `grips` has every twig's.
+view Wave(passes: [Pass], grip: Grip, grips: [Grip]) {
+  <svg viewBox="0 0 {width} 56" aria-hidden="true">
+    for at, pass in passes key at {
+      <circle
+        class="cut-end grip-{grips[pass.other].name}"
+        cx={column(at, passes.size)}
+        cy={level_line}
+        r="6"
+      />
+    }
+    <path class="profile grip-{grip.name}" d={wave(passes)}/>
+  </svg>
 }
 
 view PassButton(pair: Pair, pass: Pass, has_caption: Bool) {
