@@ -1,4 +1,5 @@
-import test_tabs { css, open_tab }
+import test_tabs { BrowserTab, css, open_tab }
+import ./player { click_at, drag, grips_drawn, lift, open_level, report }
 
 with test_tabs
 
@@ -30,4 +31,60 @@ test "sound stays off once it's switched off" {
   tab.click("Sound")
   tab.reload()
   expect not tab.is_checked("Sound")
+}
+
+// Lays three of level 3's twigs each way, 74 apart, and weaves them like a basket.
+fn build_a_basket(tab: BrowserTab) {
+  for twig in 0..3 {
+    drag(tab, (366.0 + 32.0 * F64(twig), 0.0), (74.0 * F64(twig - 1), 0.0))
+  }
+
+  for twig in 3..6 {
+    y = 74.0 * F64(twig - 4)
+    drag(tab, (366.0 + 32.0 * F64(twig), 0.0), (0.0, y / 2.0))
+    drag(tab, (-24.0, y / 2.0 + 244.0), (244.0, y / 2.0 + 24.0))
+    drag(tab, (36.0, y / 2.0), (36.0, y))
+  }
+
+  for (x, y) in [(0.0, -74.0), (-74.0, 0.0), (74.0, 0.0), (0.0, 74.0)] { click_at(tab, x, y) }
+}
+
+test "three twigs each way will do, as the third level says" {
+  tab = open_level(3)
+  build_a_basket(tab)
+  expect tab.texts(css(".tally strong")) == ["6 held", "0 slipping", "0 loose"]
+  lift(tab)
+  expect report(tab)[0] == "It holds!" and tab.count(css(".moss")) == 4
+  expect tab.is_visible("6 used so far") and tab.is_visible("For a feather, use only 5 twigs.")
+}
+
+test "an egg rolls off a basket that leaves some of the ring bare" {
+  tab = open_level(3)
+  build_a_basket(tab)
+  drag(tab, (74.0, 36.0), (40.0, 36.0))
+  lift(tab)
+  expect report(tab)
+    == ["The egg rolled off", "6 twigs held, but their mat doesn't cover all of the dotted ring."]
+  expect tab.count(css(".splat")) == 1 and tab.count(css(".wide-hole")) == 0
+}
+
+test "the missing twig is dragged in, turned and woven" {
+  tab = open_level(2)
+  drag(tab, (466.0, 0.0), (10.0, 20.0))
+  for _ in 0..6 { tab.press("q") }
+  expect tab.texts(css(".passes button")) == ["over", "over", "over"]
+  tab.click("over twig 2")
+  lift(tab)
+  expect tab.is_visible("You've earned a feather!") and tab.is_visible("1 moved so far")
+}
+
+test "lifting an empty mailbox does no harm" {
+  tab = open_level(3)
+  lift(tab)
+  expect report(tab)[0] == "Nothing held" and grips_drawn(tab) == [0, 0, 0, 7]
+}
+
+test "random clicks and keys break nothing" {
+  set_time_limit(120s)
+  open_level(5).run_random_steps(60)
 }

@@ -3,6 +3,8 @@ import widgets/dialog { Dialog }
 import widgets/shortcuts
 import ./keys
 
+const listed_keys = keys.twig_keys + keys.nest_keys
+
 pub view Help() {
   var is_open = false
 
@@ -26,7 +28,7 @@ pub view Help() {
       </p>
       <h3>"Keys"</h3>
       <p>"Tab chooses a twig, and Enter goes to its crossings. Hold Shift for smaller steps."</p>
-      <shortcuts.Sheet commands={keys.twig_keys + keys.nest_keys}/>
+      <shortcuts.Sheet commands={listed_keys}/>
       <footer>
         <button class="primary" on.click={@is_open = false}>"Back to the nest"</button>
       </footer>

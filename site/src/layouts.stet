@@ -18,11 +18,11 @@ fn laid_by_the_wren(level: Level) -> List<Laid> {
       (-91, -69, 307, "ouoo"),
     ]
     :missing => [
-      (128, -22, 109, "oo"),
-      (-46, 102, 25, "ouu"),
-      (-128, 22, 289, "ouo"),
-      (46, -102, 205, "uou"),
-      (-58, 36, 119, "uou"),
+      (-58, -27, 115, "oo"),
+      (0, 0, 115, "uu"),
+      (58, 27, 115, "oo"),
+      (46, -100, 25, "uou"),
+      (-46, 100, 25, "uou"),
     ]
     :dominoes => [
       (-166, 61, 256, "ouou"),
@@ -96,7 +96,7 @@ fn on_the_door(level: Level, count: Int) -> List<Twig> {
 // Where to lay twigs from the door.
 pub fn answer_poses(level: Level) -> List<Pose> {
   poses: List<(Int, Int, Int)> = match level {
-    :missing => [(58, -36, 299)]
+    :missing => [(0, 0, 25)]
     :scratch => [(-18, -53, 91), (60, -83, 55), (-31, 112, 340), (-93, -34, 276), (-16, -77, 244)]
     :wreath => [(38, 0, 90), (-38, 0, 270)]
     :willow => [(16, -37, 6), (-3, -114, 359), (-16, 37, 186), (3, 114, 179)]

@@ -26,6 +26,13 @@ test "each level's answer earns its feather" {
   expect award_for(level, nest, Trial.of(nest, level.ring).egg_test.verdict) == :feather
 }
 
+test "the second level forgives a twig that's only roughly in place" {
+  var nest = starting_nest(:missing)
+  nest.move(5, Pose { x: each(-40, 40), y: each(-40, 40), heading: each(0, 50, 205) })
+  nest.flip(crossings_along(nest.crossings(), 5).filter(found => found.pair.has(1))[0].pair)
+  expect Trial.of(nest, Level.missing.ring).egg_test.verdict == :safe
+}
+
 // Flips the crossings of loose twigs at random until none is loose.
 fn weave_in(edit nest: Nest) {
   var rng = random.new(1)

@@ -15,7 +15,7 @@ pub fn Challenge.limit(self) -> Int {
 pub table Level | title: Str | twigs: Int | length: Length | bend: Bend | ring: F64 | eggs: Int
     | challenge: Challenge {
   crossing | "One wrong crossing"    | 6  | 440 | 30  | 105.0 | 1 | :flips(1)
-  missing  | "The missing twig"      | 6  | 440 | 30  | 95.0  | 1 | :moves(1)
+  missing  | "The missing twig"      | 6  | 440 | 30  | 62.0  | 1 | :moves(1)
   scratch  | "From scratch"          | 7  | 440 | 20  | 70.0  | 1 | :twigs(5)
   dominoes | "Dominoes"              | 9  | 480 | 45  | 165.0 | 3 | :flips(1)
   wreath   | "All rim and no middle" | 12 | 480 | 45  | 90.0  | 3 | :moves(2)

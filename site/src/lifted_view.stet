@@ -38,7 +38,7 @@ pub view LiftedNest(scene: Scene) {
     }
   </g>
   if scene.is_won() {
-    <g transform="translate(390 0)">
+    <g transform="translate(395 92)">
       <g class="stays-level">
         <g class="arriving">
           <g transform="scale(2.1) translate(-60 -52)"><Wren is_singing={true}/></g>

@@ -13,7 +13,7 @@ pub view Mailbox() {
   />
   <Ivy transform="translate(-300 312) rotate(-4)"/>
   <Ivy transform="translate(500 -292) rotate(28)"/>
-  <Ivy transform="translate(604 200) rotate(116)"/>
+  <Ivy transform="translate(612 176) rotate(119)"/>
   <Door/>
   <rect x="-304" y="-294" width="612" height="588" fill="url(#floor-light)"/>
   for rib in -4..=4 {
@@ -79,7 +79,7 @@ view Ivy(transform: Str) {
 }
 
 pub view NoteOnTheDoor() {
-  <g transform="translate(456 0) rotate(-5)">
+  <g transform="translate(446 -108) rotate(-5)">
     <g class="note stays-level">
       <rect x="-97" y="-74" width="200" height="156" fill="#0003"/>
       <rect x="-100" y="-78" width="200" height="156" fill="#ece1c2"/>
