@@ -49,6 +49,9 @@ pub fn find_crossings(arcs: [Arc]) -> List<Crossing> {
 // One twig's crossings, from its butt to its tip.
 pub fn crossings_along(crossings: [Crossing], twig: Int) -> List<Crossing> {
   claim is_permutation(result, crossings.filter(crossing => crossing.pair.has(twig)))
+  claim every at in 1..result.size {
+    result[at - 1].along(twig).ordered_bits() <= result[at].along(twig).ordered_bits()
+  }
 
   crossings
     .filter(crossing => crossing.pair.has(twig))

@@ -22,11 +22,10 @@ pub type Verdict = no_mat | wide_holes(count: Int) | ring_uncovered | safe
 pub data EggTest { holes: List<Hole>, rims: List<Outline>, verdict: Verdict }
 
 pub fn test_egg(mat: [Twig], ring: F64) -> EggTest {
-  claim if result.verdict is :safe {
-    not mat.is_empty()
+  claim (result.verdict is :safe)
+    == (not mat.is_empty()
       and result.holes.all(hole => hole.drop is none)
-      and result.rims.any(rim => covers(rim, ring))
-  }
+      and result.rims.any(rim => covers(rim, ring)))
 
   arcs = mat.map(twig => twig.arc())
   found = Mesh.of(arcs)

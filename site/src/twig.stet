@@ -1,4 +1,4 @@
-// A twig's shape, and where it lies. Five units make a millimeter.
+// A twig's shape, and where it lies.
 import json { Json }
 import ./arc { Arc }
 import ./vector { Vector }

@@ -1,0 +1,16 @@
+import ./twig { Pose }
+
+// The x at which a path starts, and the x at which it ends.
+fn span_of(path: Str) -> (F64, F64) {
+  numbers = path.split(' ').list().filter_map(word => word.to_float())
+  (numbers[0].round(), numbers[numbers.size - 2].round())
+}
+
+// Both twigs reach from x = -165 to 165. The first runs to the right, and the second to the left.
+test "where two twigs cross twice, each hides the other only on the side where it's on top" {
+  arch = Twig { id: 0, length: 400, bend: 120, pose: Pose { x: 0, y: -30, heading: 0 } }
+  lens = Nest([arch, Twig { ..arch, pose: Pose { x: 0, y: 30, heading: 180 } }], [])
+  expect lens.weave()[0].map(pass => pass.is_over) == [true, false]
+  expect span_of(covers(lens, lens.crossings(), 1)) == (-165.0, 0.0)
+  expect span_of(covers(lens, lens.crossings(), 0)) == (165.0, 0.0)
+}
