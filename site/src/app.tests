@@ -68,6 +68,16 @@ test "an egg rolls off a basket that leaves some of the ring bare" {
   expect tab.count(css(".splat")) == 1 and tab.count(css(".wide-hole")) == 0
 }
 
+test "a wide hole is marked where it is" {
+  tab = open_level(3)
+  build_a_basket(tab)
+  drag(tab, (74.0, 36.0), (104.0, 36.0))
+  drag(tab, (36.0, -74.0), (36.0, -104.0))
+  tab.click("Show holes")
+  (ring, gauge) = (tab.bounding_box(css(".ring")), tab.bounding_box(css(".gauge")))
+  expect gauge.x > ring.x + ring.width / 2.0 and gauge.y + gauge.height < ring.y + ring.height / 2.0
+}
+
 test "the missing twig is dragged in, turned and woven" {
   tab = open_level(2)
   drag(tab, (466.0, 0.0), (10.0, 20.0))

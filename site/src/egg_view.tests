@@ -19,6 +19,14 @@ test "a safe mat is lined with moss, and gets its egg and its wren" {
   expect tab.count(css("#board .wren")) == 1 and tab.count(css(".splat")) == 0
 }
 
+test "a larger nest gets as many eggs as its report says" {
+  tab = open_level(4)
+  tab.focus("Twig 2, loose")
+  tab.click("under twig 6")
+  lift(tab)
+  expect report(tab)[1].ends_with("laid 3 eggs.") and tab.count(css(".laid .egg")) == 3
+}
+
 test "an egg breaks under a wide hole, which stays marked when the nest is put back" {
   tab = open_level(5)
   expect tab.count(css(".wide-hole")) == 0

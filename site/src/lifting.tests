@@ -36,7 +36,10 @@ test "twigs that only lie across a hole fall before the egg is tried" {
   tab = open_level(5)
   drag(tab, (443.0, 0.0), (-30.0, 0.0))
   drag(tab, (475.0, 0.0), (40.0, 0.0))
+  shadows = css(".cover[d*='{player.shape_of(tab, 9)}']")
+  expect tab.count(shadows) > 0
   player.lift(tab)
+  expect tab.count(shadows) == 0
   expect tab.count(css(".fallen")) == 2 and tab.count(css(".left-behind .twig")) == 1
   expect report(tab)[1] == "9 twigs held, but they leave 1 hole wider than an egg."
 }

@@ -17,6 +17,13 @@ test "the side view lists a twig's crossings in order, and flips them" with test
   expect tab.is_focused("over twig 6") and tab.count(css(".halo")) == 1
 }
 
+test "each cut end has the color of its own twig" with test_tabs {
+  tab = open_level(1)
+  tab.focus("Twig 3, loose")
+  expect tab.count(css(".cut-end.grip-slipping")) == 3
+  expect tab.count(css(".cut-end.grip-loose:nth-child(2)")) == 1
+}
+
 test "a spare twig has nothing to flip" with test_tabs {
   tab = open_level(3)
   click_at(tab, 366.0, 0.0)
