@@ -23,15 +23,55 @@ pub fn Crossing.along(self, twig: Int) -> F64 {
   if twig == @pair.first { @along_first } else { @along_second }
 }
 
+pub spec fn names(crossings: [Crossing], pair: Pair) -> Bool {
+  any found in crossings { found.pair == pair }
+}
+
+pub spec fn cross_at(arcs: [Arc], pair: Pair) -> Bool {
+  0 <= pair.first < arcs.size
+    and 0 <= pair.second < arcs.size
+    and arcs[pair.first].crossed_by(arcs[pair.second]) is not none
+}
+
+pub spec fn is_placed_on(found: Crossing, first: Arc, second: Arc) -> Bool {
+  identical(some(found.point), first.crossed_by(second))
+    and identical(found.along_first, first.along(found.point))
+    and identical(found.along_second, second.along(found.point))
+}
+
 // Twigs are numbered by their positions in `arcs`.
 pub fn find_crossings(arcs: [Arc]) -> List<Crossing> {
   claim every found in result {
     0 <= found.pair.first < arcs.size and 0 <= found.pair.second < arcs.size
   }
 
+  claim every found in result {
+    is_placed_on(found, arcs[found.pair.first], arcs[found.pair.second])
+  }
+
+  // No crossing is missed, or given twice.
+  claim every pair: Pair { names(result, pair) == cross_at(arcs, pair) }
+  claim result.all_distinct(found => found.pair)
+  claim never panics
+
   var crossings = List<Crossing>()
   for first, one in arcs {
+    invariant every pair: Pair {
+      names(crossings, pair) == (cross_at(arcs, pair) and pair.first < first)
+    }
+
+    invariant every found in crossings { found.pair.first < first }
+    invariant crossings.all_distinct(found => found.pair)
+
     for second, another in arcs {
+      invariant every pair: Pair {
+        names(crossings, pair)
+          == (cross_at(arcs, pair) and (pair.first, pair.second) < (first, second))
+      }
+
+      invariant every found in crossings { (found.pair.first, found.pair.second) < (first, second) }
+      invariant crossings.all_distinct(found => found.pair)
+
       if first != second and one.crossed_by(another) is some(point) {
         crossings.push(Crossing {
           pair: Pair { first, second },

@@ -3,6 +3,7 @@ import random
 import ./crossing { Pair }
 import ./nest { Nest }
 import ./twig { Length, Pose, Twig }
+import ./vector { Vector }
 
 // These twigs are all but straight.
 pub fn across(y: Int, x: Int = 0, length: Length = 400) -> Twig {
@@ -35,6 +36,22 @@ pub fn heap(seed: u32) -> Nest {
     twigs.push(Twig { id, length: 280 + 140 * rng.below(2), bend: 20 + 60 * rng.below(3), pose })
   }
 
+  woven_at_random(twigs, edit rng)
+}
+
+// Twigs of any shape, anywhere that a player could leave them, which includes the door.
+pub fn scatter(seed: u32, count: Int) -> Nest {
+  var rng = random.new(seed), twigs = List<Twig>()
+  for _ in 0..count {
+    shape = Twig { ..across(0), length: 100 + rng.below(461), bend: 5 + rng.below(196) }
+    middle = Vector { x: F64(rng.below(901) - 300), y: F64(rng.below(581) - 290) }
+    twigs.push(shape.placed(middle, rng.below(360)))
+  }
+
+  woven_at_random(twigs, edit rng)
+}
+
+fn woven_at_random(twigs: [Twig], edit rng: random.Rng) -> Nest {
   var raised = List<Pair>()
   for found in Nest(twigs, []).crossings() {
     if rng.chance(0.5) { raised.push(found.pair) }
