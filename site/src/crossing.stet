@@ -27,13 +27,13 @@ pub spec fn names(crossings: [Crossing], pair: Pair) -> Bool {
   any found in crossings { found.pair == pair }
 }
 
-pub spec fn cross_at(arcs: [Arc], pair: Pair) -> Bool {
+spec fn cross_at(arcs: [Arc], pair: Pair) -> Bool {
   0 <= pair.first < arcs.size
     and 0 <= pair.second < arcs.size
     and arcs[pair.first].crossed_by(arcs[pair.second]) is not none
 }
 
-pub spec fn is_placed_on(found: Crossing, first: Arc, second: Arc) -> Bool {
+spec fn is_placed_on(found: Crossing, first: Arc, second: Arc) -> Bool {
   identical(some(found.point), first.crossed_by(second))
     and identical(found.along_first, first.along(found.point))
     and identical(found.along_second, second.along(found.point))

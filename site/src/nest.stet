@@ -1,5 +1,5 @@
 // The twigs in the mailbox, and which is on top wherever two of them cross.
-import ./crossing { Crossing, Pair, crossings_along, find_crossings }
+import ./crossing { Crossing, Pair, crossings_along, find_crossings, names }
 import ./holding { Pass, Weave }
 import ./twig { Pose, Twig }
 
@@ -13,7 +13,17 @@ pub fn Nest.new(twigs: [Twig], raised: [Pair]) -> Nest {
   Nest { twigs: List.filled_by(twigs.size, id => Twig { ..twigs[id], id }), raised: Set.of(raised) }
 }
 
-pub fn Nest.crossings(self) -> List<Crossing> { find_crossings(@twigs.map(twig => twig.arc())) }
+pub spec fn Nest.has_crossing(self, pair: Pair) -> Bool {
+  0 <= pair.first < @twigs.size
+    and 0 <= pair.second < @twigs.size
+    and @twigs[pair.first].arc().crossed_by(@twigs[pair.second].arc()) is not none
+}
+
+pub fn Nest.crossings(self) -> List<Crossing> {
+  claim every pair: Pair { names(result, pair) == @has_crossing(pair) }
+
+  find_crossings(@twigs.map(twig => twig.arc()))
+}
 
 pub fn Nest.top(self, pair: Pair) -> Int {
   if @raised.has(pair) { pair.first } else { pair.second }
@@ -36,6 +46,22 @@ pub fn Nest.weave(self) -> Weave {
     passes == crossings_along(@crossings(), twig).map(crossing => @pass(twig, crossing.pair))
   }
 
+  // Both twigs of a crossing meet it, and a twig meets nothing that isn't there.
+  claim every pair: Pair {
+    if @has_crossing(pair) {
+      result[pair.first].has(@pass(pair.first, pair))
+        and result[pair.second].has(@pass(pair.second, pair))
+    }
+  }
+
+  claim every twig, passes in result {
+    every pass in passes {
+      any pair: Pair {
+        @has_crossing(pair) and pair.has(twig) and pass == @pass(twig, pair)
+      }
+    }
+  }
+
   crossings = @crossings()
   List.filled_by(@twigs.size, twig => {
     crossings_along(crossings, twig).map(crossing => @pass(twig, crossing.pair))
@@ -53,6 +79,19 @@ pub fn Nest.flip(edit self, pair: Pair) {
 // Moves a twig. The crossings that it had stay as they were, and it lies on top at any new ones.
 pub fn Nest.move(edit self, twig: Int, pose: Pose) {
   require 0 <= twig < @twigs.size
+  claim @twigs == (old @twigs).with_item_at(twig, Twig { ..old @twigs[twig], pose })
+  claim every pair: Pair {
+    if @has_crossing(pair) {
+      @top(pair) == if (old self).has_crossing(pair) { (old self).top(pair) } else { twig }
+    }
+  }
+
+  // It never undoes the weaving of two other twigs.
+  claim every pair: Pair {
+    if (old self).has_crossing(pair) and not pair.has(twig) {
+      @has_crossing(pair) and @top(pair) == (old self).top(pair)
+    }
+  }
 
   before = Set.of(@crossings().map(crossing => crossing.pair))
   @twigs[twig].pose = pose
