@@ -16,12 +16,16 @@ pub data Lift {
 // They needn't be neighbors. If they had to be, losing one twig could tighten another, and the
 // survivors would depend on the order of checking.
 pub spec fn alternates(passes: [Pass], group: Set<Int>) -> Bool {
+  alternates_on(passes, twig => group.has(twig))
+}
+
+spec fn alternates_on(passes: [Pass], counts: fn(Int) -> Bool) -> Bool {
   any middle in 0..passes.size {
     any first in 0..middle {
       any last in middle + 1..passes.size {
-        group.has(passes[first].other)
-          and group.has(passes[middle].other)
-          and group.has(passes[last].other)
+        counts(passes[first].other)
+          and counts(passes[middle].other)
+          and counts(passes[last].other)
           and passes[first].is_over != passes[middle].is_over
           and passes[middle].is_over != passes[last].is_over
       }
@@ -40,6 +44,16 @@ pub spec fn has_every_locked_twig(weave: Weave, group: Set<Int>) -> Bool {
       every twig in other { group.has(twig) }
     }
   }
+}
+
+// As each twig falls, it isn't held by the twigs that haven't fallen yet.
+pub spec fn each_falls_loose(weave: Weave, falls: [Int]) -> Bool {
+  every at, twig in falls { is_loose_without(weave, twig, falls[..at]) }
+}
+
+pub spec fn is_loose_without(weave: Weave, twig: Int, fallen: [Int]) -> Bool {
+  0 <= twig < weave.size
+    and not alternates_on(weave[twig], other => 0 <= other < weave.size and not fallen.has(other))
 }
 
 pub fn is_held_by(passes: [Pass], group: Set<Int>) -> Bool {
@@ -76,14 +90,24 @@ pub fn lift(weave: Weave, order: [Int]) -> Lift {
   claim is_locked(weave, result.kept)
   claim has_every_locked_twig(weave, result.kept)
   claim every twig in 0..weave.size { result.kept.has(twig) != result.shed.has(twig) }
+  claim every twig in result.shed { 0 <= twig < weave.size }
+  claim result.shed.all_distinct(twig => twig)
+  claim each_falls_loose(weave, result.shed)
   claim terminates
+  claim never panics
 
   var kept = Set.of(order), shed = List<Int>()
   loop {
     invariant has_every_locked_twig(weave, kept)
+    invariant every twig: Int {
+      kept.has(twig) == (0 <= twig < weave.size and not shed.has(twig))
+    }
+
+    invariant each_falls_loose(weave, shed)
 
     loose = order.first_where(twig => kept.has(twig) and not is_held_by(weave[twig], kept))
       else return Lift { kept, shed }
+    prove is_loose_without(weave, loose, shed)
     kept.swap_remove(loose)
     shed.push(loose)
   }
@@ -98,5 +122,34 @@ pub proof fn order_never_matters(weave: Weave, one: [Int], another: [Int]) {
   require names_every_twig(one, weave) and names_every_twig(another, weave)
   claim every twig: Int {
     lift(weave, one).kept.has(twig) == lift(weave, another).kept.has(twig)
+  }
+}
+
+// A twig that nothing crosses holds nothing, so the others are just as loose if it's left behind.
+pub proof fn uncrossed_twigs_need_not_fall(weave: Weave, shed: [Int], left: [Int]) {
+  require each_falls_loose(weave, shed)
+  require every passes in weave {
+    every pass in passes { not left.has(pass.other) }
+  }
+
+  claim each_falls_loose(weave, shed.filter(twig => not left.has(twig)))
+
+  if shed.last() is some(last) {
+    earlier = shed[..shed.size - 1]
+    prove each_falls_loose(weave, earlier)
+    uncrossed_twigs_need_not_fall(weave, earlier, left)
+    prove is_loose_without(weave, last, earlier)
+    prove is_loose_without(weave, last, earlier.filter(twig => not left.has(twig)))
+    filter_join(earlier, [last], twig => not left.has(twig))
+  }
+}
+
+// Before anything has fallen, a twig is loose just when all the twigs together don't hold it.
+pub proof fn loose_at_the_start(weave: Weave, twig: Int, group: Set<Int>) {
+  require 0 <= twig < weave.size
+  require every other in group { 0 <= other < weave.size }
+  claim if alternates(weave[twig], group) { not is_loose_without(weave, twig, []) }
+  claim if every other in 0..weave.size { group.has(other) } {
+    alternates(weave[twig], group) or is_loose_without(weave, twig, [])
   }
 }

@@ -31,6 +31,25 @@ test "a lone twig falls if it's in the mailbox, but not if it's on the door" {
   expect Trial.of(nest, 50.0).falls == [0]
 }
 
+test "a twig on the door isn't spare if it crosses anything, so it falls" {
+  rungs = each(1..=3)
+  nest = Nest([down(450)] + List.filled_by(rungs, at => across(50 * at, x: 450, length: 200)), [])
+  expect spare_twigs(nest) == []
+  expect Trial.of(nest, 50.0).falls == List.filled_by(rungs + 1, twig => twig)
+}
+
+test "a twig is on the door once its middle is past the hinge" {
+  expect spare_twigs(woven([across(-50, x: 300), across(50, x: 301)])) == [1]
+}
+
+test "partway through a lift, a twig turns loose just when its help has fallen" {
+  var nest = basket([-60, 0, 60], [-60, 0, 60])
+  nest.flip(Pair { first: 2, second: 5 })
+  expect grips_aloft(nest, nest.twigs) == grips(nest)
+  expect grips_aloft(nest, nest.twigs.filter(twig => twig.id != 2))
+    == [:slipping, :slipping, :loose, :loose, :loose, :loose]
+}
+
 test "the twigs that survive would survive a second lift by themselves" (seed: u32) {
   var nest = heap(seed)
   first = Trial.of(nest, 30.0)
