@@ -26,6 +26,18 @@ pub fn test_egg(mat: [Twig], ring: F64) -> EggTest {
     == (not mat.is_empty()
       and result.holes.all(hole => hole.drop is none)
       and result.rims.any(rim => covers(rim, ring)))
+  claim (result.verdict is :no_mat) == mat.is_empty()
+  claim match result.verdict {
+    :wide_holes(count) => 0 < count == result.holes.count(hole => hole.drop is not none)
+    :ring_uncovered | :safe => result.holes.all(hole => hole.drop is none)
+    :no_mat => true
+  }
+
+  // Every hole is measured, wherever it is, and against all of the mat's twigs.
+  spec lines = mat.map(twig => twig.arc())
+  claim identical(result.holes.map(hole => hole.outline), Mesh.of(lines).holes)
+  claim every hole in result.holes { identical(hole.drop, find_drop(hole.outline, lines)) }
+  claim identical(result.rims, Mesh.of(lines).rims)
 
   arcs = mat.map(twig => twig.arc())
   found = Mesh.of(arcs)
@@ -73,13 +85,19 @@ fn covers(rim: Outline, ring: F64) -> Bool {
 // Finds the roomiest point of a hole, if an egg fits there. It cuts the hole into ever smaller
 // squares, and gives up on each square as soon as no point in it could be roomy enough.
 fn find_drop(hole: Outline, arcs: [Arc]) -> Vector? {
+  claim if result is some(drop) { egg_fits(drop, hole, arcs) }
+
   var squares: List<Vector> = [hole.middle()], half_side = hole.reach()
   var best: Vector? = none, wanted = egg_radius
   if half_side < egg_radius { return none }
 
   while not squares.is_empty() and half_side > precision / 8.0 {
+    invariant wanted >= egg_radius and if best is some(drop) { egg_fits(drop, hole, arcs) }
+
     var smaller = List<Vector>()
     for center in squares {
+      invariant wanted >= egg_radius and if best is some(drop) { egg_fits(drop, hole, arcs) }
+
       room = if hole.contains(center) { room_at(center, arcs) } else { 0.0 }
       if room >= wanted { (best, wanted) = (some(center), room + 0.5) }
 
@@ -91,6 +109,10 @@ fn find_drop(hole: Outline, arcs: [Arc]) -> Vector? {
   }
 
   best
+}
+
+spec fn egg_fits(point: Vector, hole: Outline, arcs: [Arc]) -> Bool {
+  hole.contains(point) and room_at(point, arcs) >= egg_radius
 }
 
 fn quarters(center: Vector, step: F64) -> [Vector; 4] {

@@ -1,4 +1,6 @@
-import ./samples { across, basket, down, heap, woven }
+import math { pi }
+import ./crossing { Crossing, Pair }
+import ./samples { across, basket, down, heap, scatter, woven }
 
 test "with no twigs there's no mat" { expect test_egg([], 10.0).verdict == :no_mat }
 
@@ -14,6 +16,23 @@ test "a wide hole counts even outside the ring, and the egg falls through its mi
   expect found.verdict == :wide_holes(1)
   drops = found.holes.filter_map(hole => hole.drop)
   expect drops[0].distance_to(Vector { x: 80.0, y: 80.0 }) < 3.0
+}
+
+test "a wide hole spoils a safe mat from any corner of the mailbox" {
+  (x, y) = (each(-240, 540), each(-230, 230))
+  mat = basket([-30, 30], [-30, 30]).twigs
+  frame = [-42, 42].flat_map(side => [
+    across(y + side, x: x, length: 100),
+    down(x + side, y: y, length: 100),
+  ])
+  expect test_egg(mat, 20.0).verdict == :safe
+  expect test_egg(woven(mat + frame).twigs, 20.0).verdict == :wide_holes(1)
+}
+
+test "a bare frame drops the egg, however large it is" {
+  half = each(45, 125, 270)
+  frame = [-half, half].flat_map(side => [across(side, length: 560), down(side, length: 560)])
+  expect test_egg(woven(frame).twigs, 40.0).verdict == :wide_holes(1)
 }
 
 test "the end of a twig that pokes into a hole can stop the egg" {
@@ -55,6 +74,53 @@ fn has_room_on_grid(hole: Outline, arcs: [Arc]) -> Bool {
   }
 
   false
+}
+
+test "wherever an egg would fit, it's in a wide hole just if twigs surround it" (seed: u32) {
+  nest = scatter(seed, 14)
+  (arcs, crossings) = (nest.twigs.map(twig => twig.arc()), nest.crossings())
+  found = test_egg(nest.twigs, 30.0)
+  for x in -260..=560 by 40 {
+    for y in -240..=240 by 40 {
+      point = Vector { x: F64(x), y: F64(y) }
+      if arcs.any(line => line.distance_to(point) <= 40.125) { continue }
+      is_inside = is_surrounded(point, arcs, crossings)
+      expect found.holes.any(hole => hole.drop is not none and hole.outline.contains(point))
+        == is_inside
+      expect found.rims.any(rim => rim.contains(point)) == is_inside
+    }
+  }
+}
+
+// This knows nothing of holes or outlines. It follows the twigs from crossing to crossing, and adds
+// up how far it has gone round the point. If two routes differ by a turn, they surround it.
+fn is_surrounded(point: Vector, arcs: [Arc], crossings: [Crossing]) -> Bool {
+  var piece_of = List.filled_by(arcs.size, twig => twig), bearings = List.filled(arcs.size, 0.0)
+  for found in crossings {
+    Pair { first, second } = found.pair
+    gap = (bearings[first] + sweep(point, arcs[first], found.along_first))
+      - (bearings[second] + sweep(point, arcs[second], found.along_second))
+    (ours, theirs) = (piece_of[first], piece_of[second])
+    if ours == theirs and gap.abs() > pi { return true }
+    for twig in 0..arcs.size {
+      if piece_of[twig] == theirs {
+        (piece_of[twig], bearings[twig]) = (ours, bearings[twig] + gap)
+      }
+    }
+  }
+
+  false
+}
+
+// The angle that's swept out, as seen from a point, in going along a twig from its middle.
+fn sweep(point: Vector, line: Arc, along: F64) -> F64 {
+  var angle = 0.0, from = line.point_at(0.0) - point
+  for step in 1..=4 {
+    to = line.point_at(along * F64(step) / 4.0) - point
+    (angle, from) = (angle + from.cross(to).atan2(from.dot(to)), to)
+  }
+
+  angle
 }
 
 // The rows' ends stick out too close together for an egg, so it has to go round them.

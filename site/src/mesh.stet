@@ -17,15 +17,22 @@ data Step { twig: Int, at: Int, direction: Int }
 data Maze { arcs: [Arc], strands: List<List<Crossing>> }
 
 pub fn Mesh.of(arcs: [Arc]) -> Mesh {
-  crossings = find_crossings(arcs)
-  maze = Maze { arcs, strands: List.filled_by(arcs.size, twig => crossings_along(crossings, twig)) }
-  outlines = maze.outlines()
+  // No walk that encloses anything is left out, however large it is and wherever it lies.
+  claim identical(result.holes, Maze.of(arcs).outlines().filter(found => found.area() > 1.0))
+  claim identical(result.rims, Maze.of(arcs).outlines().filter(found => found.area() < -1.0))
+
+  outlines = Maze.of(arcs).outlines()
 
   // A walk round twigs that enclose nothing has no area, apart from rounding errors.
   Mesh {
     holes: outlines.filter(found => found.area() > 1.0),
     rims: outlines.filter(found => found.area() < -1.0),
   }
+}
+
+fn Maze.of(arcs: [Arc]) -> Maze {
+  crossings = find_crossings(arcs)
+  Maze { arcs, strands: List.filled_by(arcs.size, twig => crossings_along(crossings, twig)) }
 }
 
 fn Maze.outlines(self) -> List<Outline> {

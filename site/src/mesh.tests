@@ -1,5 +1,5 @@
 import ./nest { Nest }
-import ./samples { across, basket, down, heap, woven }
+import ./samples { across, basket, down, heap, scatter, woven }
 
 fn mesh_of(nest: Nest) -> Mesh { Mesh.of(nest.twigs.map(twig => twig.arc())) }
 
@@ -33,4 +33,14 @@ test "no hole is lost or merged, even where twigs coincide" (seed: u32) {
   pieces = Set.of(crossings.map(found => piece_of[found.pair.first])).size
   stretches = strands.sum(strand => max(Int(strand.size) - 1, 0))
   expect Maze { arcs, strands }.outlines().size == stretches - crossings.size + 2 * pieces
+}
+
+test "the holes fill the rims" (seed: u32) {
+  nest = each(heap(seed), scatter(seed, 14))
+  found = mesh_of(nest)
+  var unfilled = 0.0
+  for outline in found.rims + found.holes { unfilled -= outline.area() }
+
+  // Only slivers with an area of up to 1 are left out, and there are fewer holes than crossings.
+  expect unfilled.abs() <= F64(nest.crossings().size - found.holes.size)
 }
