@@ -34,6 +34,8 @@ fn Arc.spans(self, point: Vector) -> Bool { @along(point).abs() <= @half_length 
 
 // Points from one place to another, including both, that are close enough to join with lines.
 pub fn Arc.trace(self, from: F64, to: F64) -> List<Vector> {
+  claim result.size >= 2
+
   steps = ((to - from).abs() / 10.0).ceil().to_int_clamped(1, 1000)
   List.filled_by(steps + 1, step => @point_at(from + (to - from) * F64(step) / F64(steps)))
 }

@@ -12,6 +12,13 @@ pub const egg_radius = 35.0
 // A hole that's wider than an egg by less than this may be taken for a safe one.
 const precision = 0.25
 
+// A Coordinate is at most 1,000 and half a Length is 280, so an egg is clear of any mat this far
+// out.
+const beyond_every_twig = 2000
+
+// This takes a square that's several times that size down to well below `precision`.
+const most_halvings = 20
+
 pub data Hole {
   outline: Outline,
   drop: Vector?,  // This is where an egg would fall through, if there's room for one.
@@ -58,6 +65,9 @@ pub fn test_egg(mat: [Twig], ring: F64) -> EggTest {
 
 // Where to show an egg falling: through a wide hole, or else just past the mat's nearest edge.
 pub fn EggTest.way_down(self, mat: [Twig]) -> Vector? {
+  claim terminates
+  claim never panics
+
   match @verdict {
     :wide_holes(_) => @holes.filter_map(hole => hole.drop).min_by(drop => drop.length())
     :ring_uncovered => nearest_open_air(@rims, mat.map(twig => twig.arc()))
@@ -67,15 +77,15 @@ pub fn EggTest.way_down(self, mat: [Twig]) -> Vector? {
 
 // Spirals out from the floor's middle. No twig is far outside the mailbox, so this soon ends.
 fn nearest_open_air(rims: [Outline], arcs: [Arc]) -> Vector {
-  var distance = 0.0
-  loop {
+  for thousandths in 0..1000 * beyond_every_twig by 15 {
+    distance = F64(thousandths) / 1000.0
     point = Vector.at_angle(2.0 * distance) * distance
     if room_at(point, arcs) >= egg_radius and not rims.any(rim => rim.contains(point)) {
       return point
     }
-
-    distance += 0.015
   }
+
+  Vector { x: F64(beyond_every_twig) }
 }
 
 fn covers(rim: Outline, ring: F64) -> Bool {
@@ -91,9 +101,10 @@ fn find_drop(hole: Outline, arcs: [Arc]) -> Vector? {
   var best: Vector? = none, wanted = egg_radius
   if half_side < egg_radius { return none }
 
-  while not squares.is_empty() and half_side > precision / 8.0 {
+  for _ in 0..most_halvings {
     invariant wanted >= egg_radius and if best is some(drop) { egg_fits(drop, hole, arcs) }
 
+    if squares.is_empty() or half_side <= precision / 8.0 { break }
     var smaller = List<Vector>()
     for center in squares {
       invariant wanted >= egg_radius and if best is some(drop) { egg_fits(drop, hole, arcs) }

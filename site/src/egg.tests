@@ -129,3 +129,18 @@ test "an egg rolls off at the nearest place that's clear of the mat" {
   point = test_egg(mat, 50.0).way_down(mat) else panic("the ring is uncovered")
   expect point.x.is_near(59.0, 5.0) and point.y.abs().is_near(100.0, 5.0)
 }
+
+test "an egg that's lost is shown falling clear of every twig" (seed: u32) {
+  nest = each(heap(seed), scatter(seed, 6))
+  arcs = nest.twigs.map(twig => twig.arc())
+  found = test_egg(nest.twigs, 280.0)
+  point = found.way_down(nest.twigs) else panic("none of these mats covers so wide a ring")
+  expect arcs.all(line => line.distance_to(point) >= 40.0) and point.length() < 700.0
+  expect is_surrounded(point, arcs, nest.crossings()) == (found.verdict is :wide_holes(_))
+}
+
+test "the searches' limits leave room for the longest twig in the farthest place" (twig: Twig) {
+  farthest = twig.pose.middle().length() + F64(twig.length) / 2.0
+  expect farthest + thickness + egg_radius < F64(beyond_every_twig)
+  expect (2.0 * farthest).ldexp(-most_halvings) < precision / 8.0
+}

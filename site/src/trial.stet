@@ -32,6 +32,8 @@ pub fn Trial.of(nest: Nest, ring: F64) -> Trial {
     result.egg_test,
     test_egg(nest.twigs.filter(twig => result.kept.has(twig.id)), ring),
   )
+  claim terminates
+  claim never panics
 
   Lift { kept, shed } = lift_nest(nest)
   mat = nest.twigs.filter(twig => kept.has(twig.id))
@@ -80,6 +82,9 @@ pub fn grips(nest: Nest) -> List<Grip> {
     }
   }
 
+  claim terminates
+  claim never panics
+
   (weave, kept, spare) = (nest.weave(), lift_nest(nest).kept, spare_twigs(nest))
   everyone = Set.of(nest.twigs.map(twig => twig.id))
   prove every twig in 0..weave.size { everyone.has(nest.twigs[twig].id) }
@@ -103,6 +108,9 @@ pub fn grips(nest: Nest) -> List<Grip> {
 
 // Partway through a lift, a twig that was slipping is loose once its help has fallen.
 pub fn grips_aloft(nest: Nest, aloft: [Twig]) -> List<Grip> {
+  claim terminates
+  claim never panics
+
   (weave, before, group) = (nest.weave(), grips(nest), Set.of(aloft.map(twig => twig.id)))
   List.filled_by(weave.size, twig => if is_held_by(weave[twig], group) {
     before[twig]
