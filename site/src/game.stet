@@ -20,7 +20,8 @@ pub var shows_hint = is_first_lesson()
 // This is the crossing whose button in the side view has the pointer or the focus.
 pub var pointed_out: Pair? = none
 
-// A drag doesn't touch this until it's let go, so one that's interrupted leaves no trace.
+// A drag doesn't touch this until it's let go, so one that's interrupted leaves no trace. Each
+// function that changes it claims to put down any lift, whose result would be out of date.
 var settled = progress.nest_of(@level)
 var history = History<Nest>.new()
 
@@ -47,6 +48,8 @@ pub fn catch_up() {
 }
 
 fn load() {
+  claim lifting.put_down called
+
   interrupt()
   stop_working()
   @settled = progress.nest_of(@level)
@@ -85,12 +88,16 @@ pub fn start_over() {
 }
 
 pub fn undo() {
+  claim lifting.put_down called
+
   interrupt()
   @history.undo(edit @settled)
   save()
 }
 
 pub fn redo() {
+  claim lifting.put_down called
+
   interrupt()
   @history.redo(edit @settled)
   save()
@@ -134,6 +141,8 @@ pub fn stop_working() {
 }
 
 fn change(make_change: fn(edit Nest), is_new_step: Bool = true) {
+  claim lifting.put_down called
+
   interrupt()
   before = copy @settled
   make_change(edit @settled)

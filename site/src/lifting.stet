@@ -14,6 +14,18 @@ pub fn Scene.is_won(self) -> Bool { @stage == :done and @award != :nothing }
 // This is none while the nest is on the floor.
 pub var scene: Scene? = none
 
+// What's shown is always the lift of the nest as it is now, and what that earns in this level.
+tested claim if @scene is some(now) {
+  now.trial == Trial.of(game.nest, game.level.ring)
+    and now.award == award_for(game.level, game.nest, now.trial.egg_test.verdict)
+}
+
+// Twigs fall in the trial's order, and the egg waits for the last of them.
+tested claim if @scene is some(now) {
+  now.fallen
+    == if now.stage == :shedding { now.trial.falls[..now.fallen.size] } else { now.trial.falls }
+}
+
 pub action lift() {
   skip if running
 

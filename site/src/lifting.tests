@@ -1,5 +1,7 @@
-import test_tabs { css, wait }
-import ./player { drag, go_to_level, grips_drawn, mend_first_nest, open_level, report }
+import test_tabs { css, open_tab, wait }
+import ./player {
+  drag, flip_needlessly, go_to_level, grips_drawn, mend_first_nest, open_level, report,
+}
 
 with test_tabs
 
@@ -59,4 +61,48 @@ test "a lift that's cut short leaves nothing behind for the next one" {
   expect report(tab)[0] == "All rim and no middle"
   player.lift(tab)
   expect report(tab)[0] == "The egg fell through" and tab.count(css(".fallen")) == 0
+}
+
+type Interruption = start_over | undo | redo | other_level | other_tab
+
+test "whatever changes a lifted nest puts it down, and it earns nothing unless the egg was laid" {
+  set_time_limit(120s)
+  (interruption, is_laid) = (each(Interruption.all), each(false, true))
+  tab = open_level(1)
+  mend_first_nest(tab)
+  flip_needlessly(tab)
+  tab.click("Undo")
+  tab.click("Lift the nest")
+  wait(if is_laid { 5s } else { 500ms })
+  expect report(tab)[0] == if is_laid { "It holds!" } else { "Lifting…" }
+
+  match interruption {
+    :start_over => tab.click("Start over")
+    :undo => tab.click("Undo")
+    :redo => tab.click("Redo")
+    :other_level => go_to_level(tab, 2)
+    :other_tab => open_tab("/").click("Start over")
+  }
+
+  expect tab.is_visible("Lift the nest") and tab.count(css(".aloft")) == 0
+  wait(5s)
+  expect tab.is_visible("Lift the nest")
+  expect tab.texts(css(".level-egg.built")) == if is_laid { ["1"] } else { [] }
+}
+
+test "keys don't move a twig that was chosen before the lift" {
+  tab = open_level(5)
+  tab.focus("Twig 1, held")
+  tab.click("Lift the nest")
+  tab.press("left")
+  expect report(tab)[0] == "Lifting…" and tab.is_disabled("Undo")
+}
+
+test "twigs that cross on the door count as used, and fall" {
+  tab = open_level(3)
+  tab.press_in("Twig 7, spare", "e")
+  expect tab.is_visible("2 used so far")
+  player.lift(tab)
+  expect tab.count(css(".fallen")) == 2 and tab.count(css(".left-behind .twig")) == 5
+  expect tab.count(css(".aloft .twig")) == 0
 }

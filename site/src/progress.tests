@@ -1,4 +1,4 @@
-import test_tabs { BrowserTab, css, open_blank_tab, open_tab }
+import test_tabs { BrowserTab, css, open_blank_tab, open_tab, wait }
 import ./player {
   drag, flip_needlessly, go_to_level, grips_drawn, has_tip_at, lift, mend_first_nest, open_level,
   report,
@@ -71,6 +71,19 @@ test "a second tab follows the first, and can't undo its work" {
   expect grips_drawn(first) == [6, 0, 0, 0]
   flip_needlessly(first)
   expect feather_line(second)[1] == "2 flipped so far" and second.is_disabled("Undo")
+}
+
+test "two tabs that lift different nests at once each keep their award" {
+  (first, second) = (open_level(1), open_level(4))
+  mend_first_nest(first)
+  first.click("Lift the nest")
+  second.focus("Twig 2, loose")
+  second.click("under twig 6")
+  second.click("Lift the nest")
+  wait(5s)
+  expect report(first)[0] == "It holds!" and report(second)[0] == "It holds!"
+  first.reload()
+  expect first.texts(css(".level-egg.built")) == ["1", "4"]
 }
 
 test "a damaged save gives a fresh nest" {
