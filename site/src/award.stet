@@ -4,24 +4,38 @@ import ./egg { Verdict }
 import ./layouts { starting_nest }
 import ./level { Level }
 import ./nest { Nest }
-import ./trial { spare_twigs }
+import ./trial { is_spare, spare_twigs }
 
 // These go from worst to best.
 pub type Award = nothing | egg | feather
 pub Award is Json
 
 pub fn Award.or_better(self, other: Award) -> Award {
+  claim (result == :feather) == (self == :feather or other == :feather)
+  claim (result == :nothing) == (self == :nothing and other == :nothing)
+
   if Int(other) > Int(self) { other } else { self }
 }
 
 pub fn award_for(level: Level, nest: Nest, verdict: Verdict) -> Award {
   claim (result == :nothing) == (verdict != :safe)
+  claim (result == :feather) == (verdict == :safe and meets_challenge(level, nest))
 
   if verdict != :safe { return :nothing }
   if spent(level, nest) is some(count) and count <= level.challenge.limit() {
     :feather
   } else {
     :egg
+  }
+}
+
+spec fn meets_challenge(level: Level, nest: Nest) -> Bool {
+  start = starting_nest(level)
+  match level.challenge {
+    :flips(limit) => nest.twigs.all(twig => start.twigs.get(twig.id) == twig)
+      and start.crossings().count(found => start.top(found.pair) != nest.top(found.pair)) <= limit
+    :moves(limit) => nest.twigs.count(twig => start.twigs.get(twig.id) != twig) <= limit
+    :twigs(limit) => nest.twigs.count(twig => not is_spare(nest, twig.id)) <= limit
   }
 }
 

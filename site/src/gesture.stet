@@ -1,5 +1,5 @@
 // What the pointer is on, and what dragging it does to the nest.
-import ./crossing { Crossing }
+import ./crossing { Crossing, Pair }
 import ./nest { Nest }
 import ./twig { Twig }
 import ./vector { Vector }
@@ -64,6 +64,19 @@ pub fn Gesture.follow(edit self, point: Vector) {
 // The nest as the drag would leave it. This always starts from the nest as it was at the press, so
 // a twig that's pulled out and brought back without letting go is still woven in.
 pub fn Gesture.applied_to(self, take nest: Nest) -> Nest {
+  // A drag changes one twig's pose, and flips nothing.
+  claim result.twigs.size == (old nest).twigs.size
+  claim every id, twig in (old nest).twigs {
+    result.twigs[id]
+      == if id == @twig { Twig { ..twig, pose: result.twigs[id].pose } } else { twig }
+  }
+
+  claim every pair: Pair {
+    if (old nest).has_crossing(pair) and result.has_crossing(pair) {
+      result.top(pair) == (old nest).top(pair)
+    }
+  }
+
   to = @dragged_to else return nest
   held = nest.twigs[@twig]
   moved = if is_at_an_end(held, @from) {
