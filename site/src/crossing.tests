@@ -1,4 +1,4 @@
-import ./samples { scatter }
+import ./samples { across, down, scatter, woven }
 import ./twig { Twig }
 
 // A twig's center line, paced out from its middle in 50 short steps without the help of Arc.
@@ -59,4 +59,10 @@ test "each crossing is on both of its twigs' paths, as far along them as it says
       expect point.distance_to(found.point) < 0.25
     }
   }
+}
+
+test "a twig crosses another as soon as either end is past that one's center line" {
+  side = each(-1, 1)
+  expect woven([across(0), down(0, y: 199 * side)]).crossings().size == 1
+  expect woven([across(0), down(0, y: 201 * side)]).crossings().size == 0
 }

@@ -1,4 +1,5 @@
 import math { pi }
+import random
 import ./crossing { Crossing, Pair }
 import ./samples { across, basket, down, heap, scatter, woven }
 
@@ -9,6 +10,34 @@ test "a hole drops the egg as soon as it's wider both ways" {
   expect test_egg(basket([-40, 39], [-40, 39]).twigs, 30.0).verdict == :safe
   expect test_egg(basket([-40, 41], [-40, 41]).twigs, 30.0).verdict == :wide_holes(1)
   expect test_egg(basket([-40, 39], [-150, 150]).twigs, 30.0).verdict == :safe
+}
+
+// Three to eight twigs that bow round a circle, at uneven angles, and whose center lines touch it.
+fn fence(seed: u32, middle: Vector, distance: F64) -> List<Arc> {
+  var rng = random.new(seed), arcs = List<Arc>()
+  (sides, first_angle) = (3 + rng.below(6), 2.0 * pi * rng.float())
+  for side in 0..sides {
+    outward =
+      Vector.at_angle(first_angle + 2.0 * pi * (F64(side) + 0.15 * rng.float()) / F64(sides))
+    radius = 100.0 + 900.0 * rng.float()
+    arcs.push(Arc {
+      center: middle + outward * (distance - radius),
+      radius,
+      outward,
+      half_length: 150.0,
+    })
+  }
+
+  arcs
+}
+
+// An egg and half a twig reach 40 from the egg's middle, and 0.4% of its radius is 0.14.
+test "a hole of any shape drops an egg if it's 0.4% wider, and never if it's narrower" (seed: u32) {
+  (middle, distance) = (Vector { x: 120.0, y: -70.0 }, each(39.99, 40.14))
+  arcs = fence(seed, middle, distance)
+  hole =
+    Mesh.of(arcs).holes.first_where(found => found.contains(middle)) else panic("it's fenced in")
+  expect (find_drop(hole, arcs) is not none) == (distance > 40.0)
 }
 
 test "a wide hole counts even outside the ring, and the egg falls through its middle" {
@@ -42,7 +71,8 @@ test "the end of a twig that pokes into a hole can stop the egg" {
 }
 
 test "the mat has to cover all of the ring, up to its twigs' outer edges" {
-  mat = basket([-60, 0, 60], [-60, 0, 50]).twigs
+  (wide, narrow) = ([-60, 0, 60], each([-60, 0, 50], [-50, 0, 60]))
+  mat = each(basket(wide, narrow), basket(narrow, wide)).twigs
   expect test_egg(mat, 54.0).verdict == :safe
   expect test_egg(mat, 56.0).verdict == :ring_uncovered
 }

@@ -44,3 +44,14 @@ test "the holes fill the rims" (seed: u32) {
   // Only slivers with an area of up to 1 are left out, and there are fewer holes than crossings.
   expect unfilled.abs() <= F64(nest.crossings().size - found.holes.size)
 }
+
+test "an outline never strays from the twigs, even round the tightest bend" (seed: u32) {
+  nest = scatter(seed, 10)
+  (arcs, found) = (nest.twigs.map(twig => twig.arc()), mesh_of(nest))
+  for outline in found.rims + found.holes {
+    for at, point in outline.points {
+      halfway = (point + outline.points[(at + 1) % outline.points.size]) / 2.0
+      expect arcs.any(line => line.distance_to(halfway) < 0.5)
+    }
+  }
+}
