@@ -11,6 +11,22 @@ import ./twig { Pose, Twig }
 
 data SavedNest { poses: List<Pose>, raised: List<Pair> }
 
+fn SavedNest.of(nest: Nest) -> SavedNest {
+  SavedNest { poses: nest.twigs.map(twig => twig.pose), raised: nest.raised.keys() }
+}
+
+// The twigs' shapes aren't saved, so they come from the level's starting nest.
+fn SavedNest.restored(self, start: Nest) -> Nest {
+  if @poses.size != start.twigs.size { return start }
+  Nest(start.twigs.map(twig => Twig { ..twig, pose: @poses[twig.id] }), @raised)
+}
+
+pub proof fn a_nest_is_restored_as_it_was(nest: Nest, start: Nest) {
+  require nest.twigs.size == start.twigs.size
+  require every id, twig in nest.twigs { twig == Twig { ..start.twigs[id], pose: twig.pose } }
+  claim SavedNest.of(nest).restored(start) == nest
+}
+
 data Progress {
   level: Level = :crossing,
   awards: Map<Level, Award> = Map(),
@@ -27,17 +43,13 @@ pub fn best_award(level: Level) -> Award { @saved.value.awards.get(level) else :
 pub fn nest_of(level: Level) -> Nest {
   start = starting_nest(level)
   found = @saved.value.nests.get(level) else return start
-  if found.poses.size != start.twigs.size { return start }
-  Nest(start.twigs.map(twig => Twig { ..twig, pose: found.poses[twig.id] }), found.raised)
+  found.restored(start)
 }
 
 pub fn save_level(level: Level) { @saved.change(it => it.level = level) }
 
 pub fn save_nest(level: Level, nest: Nest) {
-  @saved.change(it => it.nests[level] = SavedNest {
-    poses: nest.twigs.map(twig => twig.pose),
-    raised: nest.raised.keys(),
-  })
+  @saved.change(it => it.nests[level] = SavedNest.of(nest))
 }
 
 pub fn save_award(level: Level, earned: Award) {

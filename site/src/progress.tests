@@ -30,6 +30,18 @@ test "each level's nest outlasts a reload, which opens the same level" {
   expect grips_drawn(tab) == [6, 0, 0, 0]
 }
 
+test "a redo and a fresh start each outlast a reload" {
+  tab = open_level(1)
+  mend_first_nest(tab)
+  tab.click("Undo")
+  tab.click("Redo")
+  tab.reload()
+  expect grips_drawn(tab) == [6, 0, 0, 0]
+  tab.click("Start over")
+  tab.reload()
+  expect grips_drawn(tab) == [0, 4, 2, 0]
+}
+
 test "a level keeps the best that it has earned" {
   tab = open_level(1)
   mend_first_nest(tab)
