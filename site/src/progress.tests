@@ -3,6 +3,8 @@ import ./player {
   drag, flip_needlessly, go_to_level, grips_drawn, has_tip_at, lift, mend_first_nest, open_level,
   report,
 }
+import ./samples
+import ./trial { Trial }
 
 with test_tabs
 
@@ -64,6 +66,21 @@ test "a dropped egg earns nothing" {
   tab = open_level(5)
   lift(tab)
   expect tab.count(css(".level-egg.built")) == 0
+}
+
+test "a sound mat that would cover the first level's ring earns nothing in the last level" {
+  (start, lines) = (starting_nest(:clutch), [-111, -37, 37, 111])
+  poses =
+    lines.map(y => Pose { x: 0, y, heading: 0 }) + lines.map(x => Pose { x, y: 0, heading: 90 })
+  nest =
+    samples.woven(start.twigs.map(twig => Twig { ..twig, pose: poses.get(twig.id) else twig.pose }))
+  expect Trial.of(nest, Level.crossing.ring).egg_test.verdict == :safe
+
+  var saving = Progress { level: :clutch }
+  saving.nests[:clutch] = SavedNest.of(nest)
+  tab = open_with(json.encode(saving))
+  lift(tab)
+  expect report(tab)[0] == "The egg rolled off" and tab.count(css(".level-egg.built")) == 0
 }
 
 test "the last nest to be built ends with a count of feathers" {

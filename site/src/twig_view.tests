@@ -1,3 +1,4 @@
+import ./samples { scatter }
 import ./twig { Pose }
 
 // The x at which a path starts, and the x at which it ends.
@@ -13,4 +14,17 @@ test "where two twigs cross twice, each hides the other only on the side where i
   expect lens.weave()[0].map(pass => pass.is_over) == [true, false]
   expect span_of(covers(lens, lens.crossings(), 1)) == (-165.0, 0.0)
   expect span_of(covers(lens, lens.crossings(), 0)) == (165.0, 0.0)
+}
+
+test "where two twigs cross once, the top one hides the other and isn't hidden by it" (seed: u32) {
+  nest = scatter(seed, 14)
+  crossings = nest.crossings()
+  lines = nest.twigs.map(twig => paths.center_line(twig.arc()))
+  masks = nest.twigs.map(twig => covers(nest, crossings, twig.id))
+  for found in crossings {
+    if crossings.any(other => other.pair == found.pair.reversed()) { continue }
+    top = nest.top(found.pair)
+    bottom = found.pair.other(top)
+    expect masks[bottom].contains(lines[top]) and not masks[top].contains(lines[bottom])
+  }
 }
