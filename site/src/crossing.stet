@@ -56,13 +56,6 @@ pub fn find_crossings(arcs: [Arc]) -> List<Crossing> {
 
   var crossings = List<Crossing>()
   for first, one in arcs {
-    invariant every pair: Pair {
-      names(crossings, pair) == (cross_at(arcs, pair) and pair.first < first)
-    }
-
-    invariant every found in crossings { found.pair.first < first }
-    invariant crossings.all_distinct(found => found.pair)
-
     for second, another in arcs {
       invariant every pair: Pair {
         names(crossings, pair)
@@ -70,7 +63,6 @@ pub fn find_crossings(arcs: [Arc]) -> List<Crossing> {
       }
 
       invariant every found in crossings { (found.pair.first, found.pair.second) < (first, second) }
-      invariant crossings.all_distinct(found => found.pair)
 
       if first != second and one.crossed_by(another) is some(point) {
         crossings.push(Crossing {

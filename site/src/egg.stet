@@ -107,8 +107,6 @@ fn find_drop(hole: Outline, arcs: [Arc]) -> Vector? {
     if squares.is_empty() or half_side <= precision / 8.0 { break }
     var smaller = List<Vector>()
     for center in squares {
-      invariant wanted >= egg_radius and if best is some(drop) { egg_fits(drop, hole, arcs) }
-
       room = if hole.contains(center) { room_at(center, arcs) } else { 0.0 }
       if room >= wanted { (best, wanted) = (some(center), room + 0.5) }
 

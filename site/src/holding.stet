@@ -107,6 +107,15 @@ pub fn lift(weave: Weave, order: [Int]) -> Lift {
 
     loose = order.first_where(twig => kept.has(twig) and not is_held_by(weave[twig], kept))
       else return Lift { kept, shed }
+
+    // A locked group is part of `kept`, so it can't hold a twig that all of `kept` doesn't.
+    prove every group: Set<Int> {
+      if is_locked(weave, group) { not group.has(loose) }
+    } by {
+      prove every twig in group { kept.has(twig) }
+      prove not alternates(weave[loose], group)
+    }
+
     prove is_loose_without(weave, loose, shed)
     kept.swap_remove(loose)
     shed.push(loose)
@@ -136,11 +145,8 @@ pub proof fn uncrossed_twigs_need_not_fall(weave: Weave, shed: [Int], left: [Int
 
   if shed.last() is some(last) {
     earlier = shed[..shed.size - 1]
-    prove each_falls_loose(weave, earlier)
     uncrossed_twigs_need_not_fall(weave, earlier, left)
-    prove is_loose_without(weave, last, earlier)
     prove is_loose_without(weave, last, earlier.filter(twig => not left.has(twig)))
-    filter_join(earlier, [last], twig => not left.has(twig))
   }
 }
 

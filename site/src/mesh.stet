@@ -128,7 +128,6 @@ proof fn steps_run_out(maze: Maze, taken: Set<Step>) {
 
   prove every step in taken { maze.steps().has(step) } by {
     prove range_list(0, maze.strands.size)[step.twig] == step.twig
-    prove steps_along(step.twig, maze.strands[step.twig].size).has(step)
   }
 
   pigeonhole(taken.keys(), step => step, maze.steps())
