@@ -31,7 +31,7 @@ spec fn Maze.has(self, step: Step) -> Bool {
 }
 
 pub fn Mesh.of(arcs: [Arc]) -> Mesh {
-  // No walk that encloses anything is left out, however large it is and wherever it lies.
+  // Only slivers are left out, so a hole counts however large it is and wherever it lies.
   claim identical(result.holes, Maze.of(arcs).outlines().filter(found => found.area() > 1.0))
   claim identical(result.rims, Maze.of(arcs).outlines().filter(found => found.area() < -1.0))
 

@@ -21,6 +21,7 @@ pub spec fn Nest.has_crossing(self, pair: Pair) -> Bool {
 
 pub fn Nest.crossings(self) -> List<Crossing> {
   claim every pair: Pair { names(result, pair) == @has_crossing(pair) }
+  claim result.all_distinct(found => found.pair)
 
   find_crossings(@twigs.map(twig => twig.arc()))
 }
