@@ -35,19 +35,34 @@ Decided here:
 
 ## What's proved
 
-These hold for every nest, whenever the code returns. That it never panics isn't proved.
+These hold for every nest. They take the geometry's word for whether and where two twigs cross, what the holes' outlines are, and how much room there is at a point. That's only tested.
 
-- At each crossing, one twig goes over and the other under. A flip changes that crossing and nothing else (nest.stet).
-- Each twig is judged by all the crossings that were found on it, in order along it (crossing.stet, nest.stet).
-- Every survivor is held by survivors, and no twig falls that belongs to any group that holds itself together. The shedding ends, and leaves the same twigs in any order of checking (holding.stet).
-- The egg test is given exactly the survivors, and a twig is called held just when it would survive (trial.stet).
-- An egg is called safe just when there's a mat, none of the holes that were found was measured as too wide, and the ring was measured as covered. Only a safe egg earns an award (egg.stet, award.stet).
+- **Crossings.** Each is listed just once, and both of its twigs meet it, in order along them. One goes over and the other under, and a flip changes that crossing and nothing else (crossing.stet, nest.stet).
+- **Moves.** A move or a drag changes only one twig's pose, and flips no crossing that's still there. A moved twig lies on top at its new ones (nest.stet, gesture.stet).
+- **Survivors.** Every survivor is held by survivors, and no twig falls that belongs to any group that holds itself together. Any order of checking leaves the same twigs (holding.stet).
+- **Falls.** Each twig survives, falls once or is spare, and only one of those. As it falls, the twigs that haven't yet fallen don't hold it. It's spare just when its middle is past the hinge and it crosses nothing (trial.stet).
+- **Grips.** On the floor, a twig is called held just when it would survive, and loose just when it isn't spare and all the twigs together don't hold it (trial.stet).
+- **The egg test** is given exactly the survivors. It measures every outline that was found round a hole, wherever it is and however large, apart from slivers with an area of up to 1. A hole is only called wide if a point in it was found to have room for the egg. The egg is safe just when there's a mat, no hole is called wide, and the ring was measured as covered (trial.stet, mesh.stet, egg.stet). That the search finds such a point when there is one is only tested.
+- **Awards.** A nest earns an award just when its egg is safe, and a feather just when it's also within the level's limit on flips, moves or twigs (award.stet).
+- **Saving.** The poses and crossings that are taken from a nest to be saved give the same nest back (progress.stet). Their trip through JSON and the browser's storage is only tested.
+- **Changing a lifted nest.** The four functions that change or replace the nest each call `put_down` (game.stet). This rests on Stet's experimental model of a page, and wouldn't cover a fifth. The tested claims below would.
+
+Working out a lift, the twigs' grips and the place where an egg falls **always ends, and never panics,** unless memory runs out. The two searches in egg.stet end because they count their rounds, and it's only tested that they have enough. The claims on moves, awards and saving are for calls that return, and nothing proves that the views and handlers can't panic.
+
+## What's checked at run time
+
+A twig's length, bend and pose are in range, a crossing has two different twigs, and a move names a twig of the nest. Wherever the compiler can't prove one of those, it's checked as the page runs. A save is checked as it's read.
 
 ## What's only tested
 
-- **The geometry:** finding crossings and holes, measuring holes and the ring, and moving twigs. It's compared with cases worked by hand and, on random heaps, with Euler's formula and with trying the egg all over each hole. A hole that's wider than the egg by under 0.4% may pass as safe.
-- **The puzzles:** each starts unsolved, and has an answer that earns its feather. Counting flips, moves and twigs is tested too.
-- **The page:** what it draws and says, pointer, touch and keys, interrupted drags and lifts, undo, saving, and two tabs at once.
+- **The geometry:** where twigs cross, walking round holes, measuring holes and the ring, and sliding and turning twigs. It's compared with cases worked by hand, and on random nests with:
+  - twigs that are paced out in short, straight steps, for the crossings
+  - Euler's formula, and the area inside the mat's rim, for the holes
+  - a model that has no outlines, and asks all over the mailbox whether twigs surround an egg
+  - holes that are built just wider and just narrower than the egg. One that's wider by under 0.4% may pass as safe.
+- **The puzzles:** each starts unsolved, and has an answer that earns its feather.
+- **The lift that's shown.** After every event in every page test, two tested claims in lifting.stet check that its result and award are those of the nest and level as they are now, and that its twigs fall in order, before the egg is tried.
+- **The page:** what it draws and says, the grips that it shows in the air, pointer, touch and keys, interrupted drags and lifts, undo, saving, keeping the best award, and two tabs at once.
 
 No test checks how the sounds sound, or how the animations move.
 
