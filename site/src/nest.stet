@@ -64,6 +64,14 @@ pub fn Nest.weave(self) -> Weave {
   }
 
   crossings = @crossings()
+
+  // Sorting a twig's crossings brings in none that aren't its own.
+  prove every twig in 0..@twigs.size {
+    every found in crossings_along(crossings, twig) {
+      @has_crossing(found.pair) and found.pair.has(twig)
+    }
+  }
+
   List.filled_by(@twigs.size, twig => {
     crossings_along(crossings, twig).map(crossing => @pass(twig, crossing.pair))
   })
