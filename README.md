@@ -45,7 +45,7 @@ These hold for every nest. They take the geometry's word for whether and where t
 - **The egg test** is given exactly the survivors. It measures every outline that was found round a hole, wherever it is and however large, apart from slivers with an area of up to 1. A hole is only called wide if a point in it was found to have room for the egg. The egg is safe just when there's a mat, no hole is called wide, and the ring was measured as covered (trial.stet, mesh.stet, egg.stet). That the search finds such a point when there is one is only tested.
 - **Awards.** A nest earns an award just when its egg is safe, and a feather just when it's also within the level's limit on flips, moves or twigs (award.stet).
 - **Saving.** The poses and crossings that are taken from a nest to be saved give the same nest back (progress.stet). Their trip through JSON and the browser's storage is only tested.
-- **Changing a lifted nest.** The four functions that change or replace the nest each call `put_down` (game.stet). This rests on Stet's experimental model of a page, and wouldn't cover a fifth. The tested claims below would.
+- **Changing a lifted nest.** The four functions that change or replace the nest each call `put_down` (game.stet). This rests on Stet's experimental model of a page, and wouldn't cover a fifth. The tested claims below would, once a test ran it during a lift.
 
 Working out a lift, the twigs' grips and the place where an egg falls **always ends, and never panics,** unless memory runs out. The two searches in egg.stet end because they count their rounds, and it's only tested that they have enough. The claims on moves, awards and saving are for calls that return, and nothing proves that the views and handlers can't panic.
 
