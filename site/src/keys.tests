@@ -21,6 +21,16 @@ test "keys slide and turn a twig, and a run of them is undone at once" {
   expect has_tip_at(tab, 0, 127.0, -25.0)
 }
 
+test "a nudge after a lift is undone by itself, which brings back the nest that was lifted" {
+  tab = open_level(3)
+  tab.press_in("Twig 1, spare", "left")
+  tab.click("Lift the nest")
+  tab.click("Put it back")
+  tab.press_in("Twig 1, spare", "up")
+  tab.press("ctrl+z")
+  expect has_tip_at(tab, 0, 337.0, 219.0)
+}
+
 test "a nest can be mended with no pointer" {
   tab = open_level(1)
   tab.press_in("Twig 3, loose", "enter")
