@@ -28,6 +28,9 @@ var history = History<Nest>.new()
 // If the latest change was a key's nudge, this is its twig. A run of those is undone as one.
 var nudged: Int? = none
 
+// A run ends when its twig is let go, as a drag does, so Undo can return to where it was left.
+tested claim if @nudged is some(twig) { @chosen == twig }
+
 pub live nest = @gesture?.applied_to(@settled) else @settled
 pub live grips = trial.grips(@nest)
 pub live can_undo = @history.can_undo()

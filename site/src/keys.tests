@@ -1,6 +1,6 @@
 import test_tabs
 import ./player {
-  board, drag, grips_drawn, has_tip_at, mend_first_nest, open_level, press_at, report,
+  board, click_at, drag, grips_drawn, has_tip_at, mend_first_nest, open_level, press_at, report,
 }
 
 with test_tabs
@@ -29,6 +29,29 @@ test "a nudge after a lift is undone by itself, which brings back the nest that 
   tab.press_in("Twig 1, spare", "up")
   tab.press("ctrl+z")
   expect has_tip_at(tab, 0, 337.0, 219.0)
+}
+
+type Parting = escape | lift_key | bare_floor | tab_to_another | click_on_another
+
+test "however a twig is let go, the nudges before and after that are undone separately" {
+  parting = each(Parting.all)
+  tab = open_level(3)
+  tab.press_in("Twig 1, spare", "left")
+  match parting {
+    :escape => tab.press("escape")
+    :lift_key => for _ in 0..2 { tab.press("l") }
+    :bare_floor => click_at(tab, 0.0, 0.0)
+    :tab_to_another => tab.press("tab")
+    :click_on_another => click_at(tab, 462.0, 0.0)
+  }
+
+  click_at(tab, 356.0, 0.0)
+  for _ in 0..2 { tab.press("up") }
+  expect has_tip_at(tab, 0, 337.0, 199.0)
+  tab.press("ctrl+z")
+  expect has_tip_at(tab, 0, 337.0, 219.0)
+  tab.press("ctrl+z")
+  expect has_tip_at(tab, 0, 347.0, 219.0) and tab.is_disabled("Undo")
 }
 
 test "a nest can be mended with no pointer" {
