@@ -75,7 +75,10 @@ pub fn flip(pair: Pair) {
   sound.twang()
 }
 
-pub fn choose(twig: Int) { @chosen = twig }
+pub fn choose(twig: Int?) {
+  if twig != @chosen { @nudged = none }
+  @chosen = twig
+}
 
 pub fn nudge(by: Vector, degrees: Int) {
   twig = @chosen else return
@@ -112,10 +115,10 @@ pub fn press(pointer: Int, point: Vector, reach: F64) {
   let_go()
   if target_at(@settled, @chosen, point, reach) is some(target) {
     twig = target.twig(@settled, @chosen)
-    @chosen = twig
+    choose(twig)
     @gesture = Gesture { pointer, target, twig, from: point, slack: reach / 2.0 }
   } else {
-    @chosen = none
+    choose(none)
   }
 }
 
@@ -139,7 +142,7 @@ pub fn let_go() { @gesture = none }
 
 pub fn stop_working() {
   let_go()
-  @chosen = none
+  choose(none)
   @pointed_out = none
 }
 
