@@ -1,5 +1,5 @@
 import test_tabs { css }
-import ./player { click_at, grips_drawn, open_level }
+import ./player { board, click_at, grips_drawn, open_level }
 
 test "the wave is above a twig that it passes over, and below one that it passes under" {
   expect wave([Pass { other: 1, is_over: true }, Pass { other: 2, is_over: false }])
@@ -28,4 +28,22 @@ test "a spare twig has nothing to flip" with test_tabs {
   tab = open_level(3)
   click_at(tab, 366.0, 0.0)
   expect tab.is_visible("Twig 1 is spare") and tab.is_visible("It crosses nothing yet.")
+}
+
+test "a crossing that was tapped in the side view loses its halo with its twig" with test_tabs {
+  tab = open_level(4)
+  click_at(tab, -220.0, -73.0)
+  tab.tap("under twig 6")
+  tab.finger_down(board(), -250.0, -250.0)
+  tab.finger_up()
+  expect tab.count(css(".passes button")) == 0 and tab.count(css(".halo")) == 0
+}
+
+test "the crossing that has the focus keeps its halo after the pointer passes by" with test_tabs {
+  tab = open_level(1)
+  tab.press_in("Twig 3, loose", "enter")
+  halo = tab.attribute(css(".halo"), "transform")
+  tab.hover(css(".passes button:last-child"))
+  tab.hover("Lift the nest")
+  expect tab.count(css(".halo")) == 1 and tab.attribute(css(".halo"), "transform") == halo
 }
