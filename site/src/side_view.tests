@@ -1,4 +1,4 @@
-import test_tabs { css }
+import test_tabs { BrowserTab, css }
 import ./player { board, click_at, grips_drawn, open_level }
 
 test "the wave is above a twig that it passes over, and below one that it passes under" {
@@ -46,4 +46,35 @@ test "the crossing that has the focus keeps its halo after the pointer passes by
   tab.hover(css(".passes button:last-child"))
   tab.hover("Lift the nest")
   expect tab.count(css(".halo")) == 1 and tab.attribute(css(".halo"), "transform") == halo
+}
+
+type Step = enter_crossings | hover_last | hover_away | choose_another | turn_away | tap_floor
+
+fn take_step(tab: BrowserTab, step: Step) {
+  match step {
+    :enter_crossings => tab.press_in(css(".tab-stop[aria-label^='Twig 4,']"), "enter")
+    :hover_last => tab.point_at(css(".passes"), 280.0, 40.0)
+    :hover_away => tab.hover("How to play")
+    :choose_another => tab.focus(css(".tab-stop[aria-label^='Twig 1,']"))
+    :turn_away => for _ in 0..2 { tab.press("e") }
+    :tap_floor => {
+      tab.finger_down(board(), -250.0, -250.0)
+      tab.finger_up()
+    }
+  }
+}
+
+test "there's a halo for just the buttons that have the pointer or the focus" with test_tabs {
+  set_time_limit(120s)
+  first = each(Step.all)
+  tab = open_level(1)
+
+  // This follows the mouse itself, since a tap takes :hover away from a mouse that hasn't moved.
+  var pointed_at = ":focus"
+  for step in Step.all.flat_map(second => [Step.enter_crossings, first, second]) {
+    take_step(tab, step)
+    if step == :hover_last { pointed_at = ":focus, :last-child" }
+    if step == :hover_away { pointed_at = ":focus" }
+    expect tab.count(css(".halo")) == tab.count(css(".passes button:is({pointed_at})"))
+  }
 }
