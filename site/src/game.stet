@@ -17,8 +17,8 @@ pub var gesture: Gesture? = none
 pub var shows_holes = false
 pub var shows_hint = is_first_lesson()
 
-// This is the crossing whose button in the side view has the pointer or the focus.
-pub var pointed_out: Pair? = none
+// These are the crossings whose buttons in the side view have the pointer or the focus.
+pub var pointed_out = Set<Pair>()
 
 // A drag doesn't touch this until it's let go, so one that's interrupted leaves no trace. Each
 // function that changes it claims to put down any lift, whose result would be out of date.
@@ -68,7 +68,9 @@ fn is_first_lesson() -> Bool {
   @level == :crossing and progress.best_award(@level) == :nothing
 }
 
-pub fn point_out(pair: Pair?) { @pointed_out = pair }
+pub fn point_out(pair: Pair) { @pointed_out.add(pair) }
+
+pub fn stop_pointing_out(pair: Pair) { @pointed_out.swap_remove(pair) }
 
 pub fn flip(pair: Pair) {
   change(it => it.flip(pair))
@@ -143,7 +145,6 @@ pub fn let_go() { @gesture = none }
 pub fn stop_working() {
   let_go()
   choose(none)
-  @pointed_out = none
 }
 
 fn change(make_change: fn(edit Nest), is_new_step: Bool = true) {

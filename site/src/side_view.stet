@@ -59,16 +59,27 @@ view Wave(passes: [Pass], grip: Grip, grips: [Grip]) {
 }
 
 view PassButton(pair: Pair, pass: Pass, has_caption: Bool) {
+  var has_pointer = false
+  var has_focus = false
   live way = if pass.is_over { "over" } else { "under" }
+
+  // A button that's removed hears no blur, but its task does stop.
+  task point_out {
+    run while @has_pointer or @has_focus
+
+    game.point_out(pair)
+    on_exit(() => game.stop_pointing_out(pair))
+    await sleep(forever)
+  }
 
   <button
     class="plain"
     aria-label="{@way} twig {pass.other + 1}"
     on.click={game.flip(pair)}
-    on.pointerenter={game.point_out(pair)}
-    on.focus={game.point_out(pair)}
-    on.pointerleave={game.point_out(none)}
-    on.blur={game.point_out(none)}
+    on.pointerenter={@has_pointer = true}
+    on.focus={@has_focus = true}
+    on.pointerleave={@has_pointer = false}
+    on.blur={@has_focus = false}
   >
     if has_caption { {@way} }
   </button>
