@@ -81,7 +81,8 @@ view NestOnFloor(hovered: Target?) {
     <g transform={paths.translate(found.point)}><circle class="beacon" r="22"/></g>
   }
   for found in game.nest.crossings() {
-    if (hovered == some(:crossing(found)) or game.pointed_out.has(found.pair)) and not is_dragging() {
+    if (hovered == some(:crossing(found)) or game.pointed_out.has(found.pair))
+        and not is_dragging() {
       <circle class="halo" r="17" transform={paths.translate(found.point)}/>
     }
   }

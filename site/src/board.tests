@@ -67,6 +67,16 @@ test "a second finger is ignored, and an interrupted touch puts the twig back" {
   expect has_tip_at(tab, 0, 347.0, 219.0)
 }
 
+test "a drag goes on when the browser cancels a palm that brushed the screen" {
+  tab = open_level(3)
+  press_at(tab, 366.0, 0.0)
+  tab.point_at(board(), 0.0, 0.0)
+  tab.finger_down(board(), 200.0, 200.0)
+  tab.cancel_touch()
+  tab.pointer_up()
+  expect has_tip_at(tab, 0, -19.0, 219.0)
+}
+
 test "a click on the bare floor puts the handles away" {
   tab = open_level(3)
   click_at(tab, 366.0, 0.0)
