@@ -77,6 +77,21 @@ test "a drag goes on when the browser cancels a palm that brushed the screen" {
   expect has_tip_at(tab, 0, -19.0, 219.0)
 }
 
+test "nothing that another pointer does on the board changes a drag" {
+  // These are the bare floor, another twig, and the twig that's being dragged.
+  ((x, y), is_canceled) = (each((200.0, 200.0), (462.0, 0.0), (0.0, 0.0)), each(false, true))
+  tab = open_level(3)
+  press_at(tab, 366.0, 0.0)
+  tab.point_at(board(), 0.0, 0.0)
+  tab.finger_down(board(), x, y)
+  tab.finger_move(board(), x - 100.0, y)
+  if is_canceled { tab.cancel_touch() } else { tab.finger_up() }
+  expect has_tip_at(tab, 0, -19.0, 219.0) and tab.is_disabled("Undo")
+  tab.point_at(board(), 50.0, 0.0)
+  tab.pointer_up()
+  expect has_tip_at(tab, 0, 31.0, 219.0) and grips_drawn(tab) == [0, 0, 1, 6]
+}
+
 test "a click on the bare floor puts the handles away" {
   tab = open_level(3)
   click_at(tab, 366.0, 0.0)
