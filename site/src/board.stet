@@ -37,7 +37,7 @@ pub view Board() {
       game.drag(event.id, point_of(event))
     }
     on.pointerup={game.release(event.id)}
-    on.pointercancel={game.let_go()}
+    on.pointercancel={game.cancel(event.id)}
     on.pointerleave={@hover = none}
   >
     <g class.upright={camera.is_upright}>

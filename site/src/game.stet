@@ -140,7 +140,11 @@ pub fn release(pointer: Int) {
   }
 }
 
-pub fn let_go() { @gesture = none }
+pub fn cancel(pointer: Int) {
+  if @gesture?.pointer == pointer { let_go() }
+}
+
+fn let_go() { @gesture = none }
 
 pub fn stop_working() {
   let_go()
