@@ -1,4 +1,4 @@
-import test_tabs
+import test_tabs { css }
 import ./player {
   board, click_at, drag, grips_drawn, has_tip_at, mend_first_nest, open_level, press_at, report,
 }
@@ -63,6 +63,13 @@ test "a nest can be mended with no pointer" {
   expect grips_drawn(tab) == [6, 0, 0, 0]
   tab.press("l")
   expect report(tab)[0] == "Lifting…"
+}
+
+test "a twig that's let go by Escape still shows that it has the focus" {
+  tab = open_level(3)
+  tab.press_in("Twig 2, spare", "escape")
+  expect tab.is_focused("Twig 2, spare") and tab.count(css(".glow")) == 0
+  expect tab.is_visible(css(".focus-rings"))
 }
 
 test "a key that interrupts a drag puts the twig back" {
