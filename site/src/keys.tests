@@ -1,4 +1,4 @@
-import test_tabs { css }
+import test_tabs { BrowserTab, css, open_tab }
 import ./player {
   board, click_at, drag, grips_drawn, has_tip_at, mend_first_nest, open_level, press_at, report,
 }
@@ -70,6 +70,36 @@ test "a twig that's let go by Escape still shows that it has the focus" {
   tab.press_in("Twig 2, spare", "escape")
   expect tab.is_focused("Twig 2, spare") and tab.count(css(".glow")) == 0
   expect tab.is_visible(css(".focus-rings"))
+}
+
+fn middles(tab: BrowserTab, selector: Str) -> List<Vector> {
+  tab.bounding_boxes(css(selector))
+    .map(box => Vector { x: box.x + box.width / 2.0, y: box.y + box.height / 2.0 })
+}
+
+type Distraction = nothing | escape | finger_on_another | other_tab
+
+test "rings mark the ends of just the twig that has the focus, whichever twig is chosen" {
+  distraction = each(Distraction.all)
+  tab = open_level(3)
+  tab.focus("Twig 2, spare")
+  ends = middles(tab, ".handle circle")
+  match distraction {
+    :nothing => {}
+    :escape => tab.press("escape")
+    :finger_on_another => {
+      tab.finger_down(board(), 462.0, 0.0)
+      tab.finger_move(board(), 0.0, 0.0)
+      tab.finger_up()
+    }
+    :other_tab => open_tab("/").press_in("Twig 1, spare", "left")
+  }
+
+  rings = middles(tab, ".focus-rings circle")
+  expect tab.is_focused("Twig 2, spare") and rings.size == 2
+  expect rings[0].distance_to(ends[0]) < 1.0 and rings[1].distance_to(ends[1]) < 1.0
+  tab.focus("How to play")
+  expect not tab.is_visible(css(".focus-rings"))
 }
 
 test "a key that interrupts a drag puts the twig back" {
