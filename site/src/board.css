@@ -38,11 +38,23 @@
   stroke-linejoin: round;
 }
 
-/* The glow and the handles show the focus. */
 .tab-stop {
   fill: none;
   outline: none;
   pointer-events: none;
+}
+
+/* These stand in for the outline. The glow can't, since a twig that's let go keeps the focus. */
+.focus-rings {
+  visibility: hidden;
+  fill: none;
+  stroke: white;
+  stroke-width: 3;
+  stroke-dasharray: 6 4;
+}
+
+.tab-stop:focus + .focus-rings {
+  visibility: visible;
 }
 
 .chalk {

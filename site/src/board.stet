@@ -118,6 +118,9 @@ view TabStop(twig: Twig) {
       Window.focus_match(".passes button", 0)
     }
   />
+  <g class="focus-rings">
+    for end, at in handles(twig) key end { <circle r="19" transform={paths.translate(at)}/> }
+  </g>
 }
 
 view Handles(twig: Twig) {
