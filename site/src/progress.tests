@@ -62,6 +62,15 @@ test "a level keeps the best that it has earned" {
   expect first_egg(tab) == "One wrong crossing, built with a feather"
 }
 
+test "a twig that was moved before a reload can be put right as the card says" {
+  tab = open_level(1)
+  tab.press_in("Twig 1, slipping", "left")
+  tab.reload()
+  expect tab.is_disabled("Undo") and feather_line(tab)[1].contains("start over")
+  tab.click("Start over")
+  expect feather_line(tab)[1] == "0 flipped so far"
+}
+
 test "a dropped egg earns nothing" {
   tab = open_level(5)
   lift(tab)
