@@ -62,12 +62,22 @@ test "a level keeps the best that it has earned" {
   expect first_egg(tab) == "One wrong crossing, built with a feather"
 }
 
-test "a twig that was moved before a reload can be put right as the card says" {
+type Absence = stayed | reload | other_level | other_tab
+
+test "however a twig came to be moved, the card names a button that puts it right" {
+  absence = each(Absence.all)
   tab = open_level(1)
-  tab.press_in("Twig 1, slipping", "left")
-  tab.reload()
-  expect tab.is_disabled("Undo") and feather_line(tab)[1].contains("start over")
-  tab.click("Start over")
+  mover = if absence == :other_tab { open_tab("/") } else { tab }
+  mover.press_in("Twig 1, slipping", "left")
+  if absence == :reload { tab.reload() }
+  if absence == :other_level {
+    for level in [2, 1] { go_to_level(tab, level) }
+  }
+
+  advice = feather_line(tab)[1]
+  remedies = ["Undo", "Start over"].filter(button => advice.contains(button.lower_ascii()))
+  expect remedies.any(button => tab.is_enabled(button))
+  tab.click(remedies.filter(button => tab.is_enabled(button))[0])
   expect feather_line(tab)[1] == "0 flipped so far"
 }
 
