@@ -42,7 +42,7 @@ pub fn dare(challenge: Challenge) -> Text {
 }
 
 pub fn so_far(challenge: Challenge, spent: Int?) -> Text {
-  count = spent else return "No twig may move, so undo that first."
+  count = spent else return "No twig may move, so undo that or start over."
   match challenge {
     :flips(_) => "{count} flipped so far"
     :moves(_) => "{count} moved so far"
