@@ -35,8 +35,8 @@ spec fn cross_at(arcs: [Arc], pair: Pair) -> Bool {
 
 spec fn is_placed_on(found: Crossing, first: Arc, second: Arc) -> Bool {
   identical(some(found.point), first.crossed_by(second))
-    and identical(found.along_first, first.along(found.point))
-    and identical(found.along_second, second.along(found.point))
+    and identical(found.along(found.pair.first), first.along(found.point))
+    and identical(found.along(found.pair.second), second.along(found.point))
 }
 
 // Twigs are numbered by their positions in `arcs`.

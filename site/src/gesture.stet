@@ -77,6 +77,13 @@ pub fn Gesture.applied_to(self, take nest: Nest) -> Nest {
     }
   }
 
+  // The dragged twig lies on top at any new crossing, and a click moves nothing.
+  claim every pair: Pair {
+    if result.has_crossing(pair) and not (old nest).has_crossing(pair) { result.top(pair) == @twig }
+  }
+
+  claim if @dragged_to is none { identical(result, old nest) }
+
   to = @dragged_to else return nest
   held = nest.twigs[@twig]
   moved = if is_at_an_end(held, @from) {

@@ -63,6 +63,8 @@ fn enter(stage: Stage) {
 
 // The nest itself never changed, so the fallen twigs go back to where they were.
 pub fn put_down() {
+  claim @scene is none
+
   lift.stop()
   @scene = none
 }

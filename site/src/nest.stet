@@ -37,6 +37,7 @@ pub fn Nest.pass(self, twig: Int, pair: Pair) -> Pass {
 
 pub proof fn exactly_one_twig_is_on_top(nest: Nest, pair: Pair) {
   claim nest.pass(pair.first, pair).is_over != nest.pass(pair.second, pair).is_over
+  claim nest.pass(nest.top(pair), pair).is_over
   claim nest.pass(pair.first, pair).other == pair.second
   claim nest.pass(pair.second, pair).other == pair.first
 }
