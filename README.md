@@ -11,9 +11,12 @@ It's written in Stet, whose pages are experimental, and has only been tried in C
     stet test           # runs the tests
     stet release        # writes the site to site/dist
 
-## An open question
+## Open questions
 
-SPEC.md says that a twig is held when three crossings along it alternate, but not whether they must be neighbors. Here **any three will do**, so over, under, under, over holds. If they had to be neighbors, one twig's fall could tighten another, and the survivors would depend on the order of checking, which the spec forbids.
+1. **Must the three crossings that alternate be neighbors?** SPEC.md doesn't say. Here any three will do, so over, under, under, over holds. They can't be required to be neighbors among the crossings that are left, since one twig's fall could then tighten another, and the order of checking would matter. They could be required to be neighbors in the nest as it was laid, which fits the spec too. Then a loose twig that's dropped across a mat could spoil it, and the answers to puzzles 1, 4 and 7 would fall apart.
+2. **Must the survivors be one piece?** The spec speaks of "a mat that can be lifted whole", but its test doesn't ask that, and nor does this one. Puzzle 9's answer, with its four spare twigs knotted on the door, wins and says "14 twigs lifted as one". The alternative is to fail such a nest, or to drop the pieces that aren't joined to the mat.
+3. **Is the ring covered where only bark covers it?** The mat is taken to reach half a twig's thickness past its center lines. In a notch between two twigs their bark reaches further, so an egg can roll off though none of the ring shows as bare. At a square notch that's a fifth of a twig's thickness, and it's more at a sharp one. The alternative is to measure to the bark.
+4. **Should Undo outlast a change of puzzle, or a reload?** It doesn't. **Start over** doesn't ask first, so after either of those, the nest that it replaced is gone.
 
 ## The rules
 
@@ -31,6 +34,7 @@ Decided here:
 - A hole is a space that the survivors enclose. It drops an egg if a circle as wide as the egg fits in it, and every hole counts, wherever it is.
 - The mat also has to enclose the dotted ring. Otherwise a tiny knot would solve every puzzle.
 - A lift changes nothing, so fallen twigs go back where they were.
+- Undo takes back one flip, drag or fresh start, or all the keys that moved a twig until it was let go.
 - A feather counts only how the nest differs from its start, so trying things and using hints is free. A twig counts as used unless its middle is on the door and it crosses nothing.
 
 ## What's proved
@@ -38,14 +42,14 @@ Decided here:
 These hold for every nest. They take the geometry's word for whether and where two twigs cross, what the holes' outlines are, and how much room there is at a point. That's only tested.
 
 - **Crossings.** Each is listed just once, and both of its twigs meet it, in order along them. One goes over and the other under, and a flip changes that crossing and nothing else (crossing.stet, nest.stet).
-- **Moves.** A move or a drag changes only one twig's pose, and flips no crossing that's still there. A moved twig lies on top at its new ones (nest.stet, gesture.stet).
+- **Moves.** A move or a drag changes only one twig's pose, and flips no crossing that's still there. A moved or dragged twig lies on top at its new ones, and a click moves nothing (nest.stet, gesture.stet). That a drag follows the pointer is only tested.
 - **Survivors.** Every survivor is held by survivors, and no twig falls that belongs to any group that holds itself together. Any order of checking leaves the same twigs (holding.stet).
 - **Falls.** Each twig survives, falls once or is spare, and only one of those. As it falls, the twigs that haven't yet fallen don't hold it. It's spare just when its middle is past the hinge and it crosses nothing (trial.stet).
 - **Grips.** On the floor, a twig is called held just when it would survive, and loose just when it isn't spare and all the twigs together don't hold it (trial.stet).
 - **The egg test** is given exactly the survivors. It measures every outline that was found round a hole, wherever it is and however large, apart from slivers with an area of up to 1. A hole is only called wide if a point in it was found to have room for the egg. The egg is safe just when there's a mat, no hole is called wide, and the ring was measured as covered (trial.stet, mesh.stet, egg.stet). That the search finds such a point when there is one is only tested.
 - **Awards.** A nest earns an award just when its egg is safe, and a feather just when it's also within the level's limit on flips, moves or twigs (award.stet).
 - **Saving.** The poses and crossings that are taken from a nest to be saved give the same nest back (progress.stet). Their trip through JSON and the browser's storage is only tested.
-- **Changing a lifted nest.** The four functions that change or replace the nest each call `put_down` (game.stet). This rests on Stet's experimental model of a page, and wouldn't cover a fifth. The tested claims below would, once a test ran it during a lift.
+- **Changing a lifted nest.** The four functions that change or replace the nest each call `put_down`, which clears the lift that's shown (game.stet, lifting.stet). This rests on Stet's experimental model of a page, and wouldn't cover a fifth. The tested claims below would, once a test ran it during a lift.
 
 Working out a lift, the twigs' grips and the place where an egg falls **always ends, and never panics,** unless memory runs out. The two searches in egg.stet end because they count their rounds, and it's only tested that they have enough. The claims on moves, awards and saving are for calls that return, and nothing proves that the views and handlers can't panic.
 
@@ -62,7 +66,8 @@ A twig's length, bend and pose are in range, a crossing has two different twigs,
   - holes that are built just wider and just narrower than the egg. One that's wider by under 0.4% may pass as safe.
 - **The puzzles:** each starts unsolved, and has an answer that earns its feather.
 - **The lift that's shown.** After every event in every page test, two tested claims in lifting.stet check that its result and award are those of the nest and level as they are now, and that its twigs fall in order, before the egg is tried.
-- **The page:** what it draws and says, the grips that it shows in the air, pointer, touch and keys, interrupted drags and lifts, undo, saving, keeping the best award, and two tabs at once.
+- **Runs of keys.** A tested claim in game.stet checks, after the same events, that a run ends when its twig is let go.
+- **The page:** what it draws and says, the grips that it shows in the air, pointer, touch and keys, where it marks the focus, interrupted drags and lifts, undo, saving, keeping the best award, and two tabs at once.
 
 No test checks how the sounds sound, or how the animations move.
 

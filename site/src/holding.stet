@@ -13,8 +13,8 @@ pub data Lift {
 }
 
 // The puzzle's rule: three crossings with twigs of the group go over, under, over, or the reverse.
-// They needn't be neighbors. If they had to be, losing one twig could tighten another, and the
-// survivors would depend on the order of checking.
+// They needn't be neighbors. If they had to be neighbors among the crossings that are left, losing
+// one twig could tighten another, and the survivors would depend on the order of checking.
 pub spec fn alternates(passes: [Pass], group: Set<Int>) -> Bool {
   alternates_on(passes, twig => group.has(twig))
 }
