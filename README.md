@@ -62,7 +62,7 @@ A twig's length, bend and pose are in range, a crossing has two different twigs,
 - **The geometry:** where twigs cross, walking round holes, measuring holes and the ring, and sliding and turning twigs. It's compared with cases worked by hand, and on random nests with:
   - twigs that are paced out in short, straight steps, for the crossings
   - Euler's formula, and the area inside the mat's rim, for the holes
-  - a model that has no outlines, and asks all over the mailbox whether twigs surround an egg
+  - a model that has no outlines, and asks all over the mailbox whether twigs surround an egg, and all round a covered ring whether they surround that
   - holes that are built just wider and just narrower than the egg. One that's wider by under 0.4% may pass as safe.
 - **The puzzles:** each starts unsolved, and has an answer that earns its feather.
 - **The lift that's shown.** After every event in every page test, two tested claims in lifting.stet check that its result and award are those of the nest and level as they are now, and that its twigs fall in order, before the egg is tried.

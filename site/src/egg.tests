@@ -122,8 +122,21 @@ test "wherever an egg would fit, it's in a wide hole just if twigs surround it" 
   }
 }
 
+test "a ring is only taken as covered if each part is under a twig or surrounded" (seed: u32) {
+  (nest, ring) = (heap(seed), each(30.0, 62.0, 100.0))
+  (arcs, crossings) = (nest.twigs.map(twig => twig.arc()), nest.crossings())
+  if not Mesh.of(arcs).rims.any(rim => covers(rim, ring)) { return }
+
+  // A twig's bark reaches 5 from its center line, and an outline cuts its corners by under 0.25.
+  for degrees in 0..360 by 10 {
+    point = Vector.at_angle(F64(degrees).to_radians()) * ring
+    expect arcs.any(line => line.distance_to(point) < 5.25) or is_surrounded(point, arcs, crossings)
+  }
+}
+
 // This knows nothing of holes or outlines. It follows the twigs from crossing to crossing, and adds
-// up how far it has gone round the point. If two routes differ by a turn, they surround it.
+// up how far it has gone round the point. If two routes differ by a turn, they surround it. It
+// takes long steps, so the point has to be clear of the twigs' bark.
 fn is_surrounded(point: Vector, arcs: [Arc], crossings: [Crossing]) -> Bool {
   var piece_of = List.filled_by(arcs.size, twig => twig), bearings = List.filled(arcs.size, 0.0)
   for found in crossings {
