@@ -11,13 +11,6 @@ It's written in Stet, whose pages are experimental, and has only been tried in C
     stet test           # runs the tests
     stet release        # writes the site to site/dist
 
-## Open questions
-
-1. **Must the three crossings that alternate be neighbors?** SPEC.md doesn't say. Here any three will do, so over, under, under, over holds. They can't be required to be neighbors among the crossings that are left, since one twig's fall could then tighten another, and the order of checking would matter. They could be required to be neighbors in the nest as it was laid, which fits the spec too. Then a loose twig that's dropped across a mat could spoil it, and the answers to puzzles 1, 4 and 7 would fall apart.
-2. **Must the survivors be one piece?** The spec speaks of "a mat that can be lifted whole", but its test doesn't ask that, and nor does this one. Puzzle 9's answer, with its four spare twigs knotted on the door, wins and says "14 twigs lifted as one". The alternative is to fail such a nest, or to drop the pieces that aren't joined to the mat.
-3. **Is the ring covered where only bark covers it?** The mat is taken to reach half a twig's thickness past its center lines. In a notch between two twigs their bark reaches further, so an egg can roll off though none of the ring shows as bare. At a square notch that's a fifth of a twig's thickness, and it's more at a sharp one. The alternative is to measure to the bark.
-4. **Should Undo outlast a change of puzzle, or a reload?** It doesn't. **Start over** doesn't ask first, so after either of those, the nest that it replaced is gone.
-
 ## The rules
 
 From the spec:
@@ -27,15 +20,23 @@ From the spec:
 - The survivors never depend on the order of checking.
 - The egg test uses only the survivors.
 
-Decided here:
+Beyond the spec:
 
+- Any three crossings will do, neighbors or not, so over, under, under, over holds.
 - Twigs are arcs, so two can cross twice, and both crossings count. They cross where their center lines do.
 - A twig that's moved keeps the crossings that it still has, and lies on top at new ones.
 - A hole is a space that the survivors enclose. It drops an egg if a circle as wide as the egg fits in it, and every hole counts, wherever it is.
-- The mat also has to enclose the dotted ring. Otherwise a tiny knot would solve every puzzle.
+- The mat also has to enclose the dotted ring. Otherwise a tiny knot would solve every puzzle. It reaches half a twig's thickness past its center lines, even in a notch, where the bark reaches further.
 - A lift changes nothing, so fallen twigs go back where they were.
 - Undo takes back one flip, drag or fresh start, or all the keys that moved a twig until it was let go.
-- A feather counts only how the nest differs from its start, so trying things and using hints is free. A twig counts as used unless its middle is on the door and it crosses nothing.
+- A feather counts only how the nest differs from its start, so trying things and using hints is free. A twig counts as used unless it's spare.
+- A twig is spare if its middle is on the door and it crosses nothing. Spare twigs have their own color and their own line in the tally, whose numbers add up to the puzzle's twigs.
+- An end is marked if its twig would make a new crossing by running on along its curve for 10 more units, which is one twig's thickness. The mark follows a drag, and is hidden during a lift. It changes no rule, and takes no clicks.
+
+## Limits
+
+- A hole that's wider than the egg by under 0.4% may pass as safe.
+- A browser that's killed may lose its latest saves.
 
 ## What's proved
 
@@ -63,7 +64,7 @@ A twig's length, bend and pose are in range, a crossing has two different twigs,
   - twigs that are paced out in short, straight steps, for the crossings
   - Euler's formula, and the area inside the mat's rim, for the holes
   - a model that has no outlines, and asks all over the mailbox whether twigs surround an egg, and all round a covered ring whether they surround that
-  - holes that are built just wider and just narrower than the egg. One that's wider by under 0.4% may pass as safe.
+  - holes that are built just wider and just narrower than the egg.
 - **The puzzles:** each starts unsolved, and has an answer that earns its feather.
 - **The lift that's shown.** After every event in every page test, two tested claims in lifting.stet check that its result and award are those of the nest and level as they are now, and that its twigs fall in order, before the egg is tried.
 - **Runs of keys.** A tested claim in game.stet checks, after the same events, that a run ends when its twig is let go.
