@@ -1,6 +1,6 @@
-import random
 import ./award { award_for }
-import ./trial { Trial, grips, spare_twigs }
+import ./samples { weave_in }
+import ./trial { Trial, spare_twigs }
 
 test "each level starts as it's written, with its other twigs spare, and isn't yet solved" {
   level = each(Level.all)
@@ -31,14 +31,4 @@ test "the second level forgives a twig that's only roughly in place" {
   nest.move(5, Pose { x: each(-40, 40), y: each(-40, 40), heading: each(0, 50, 205) })
   nest.flip(crossings_along(nest.crossings(), 5).filter(found => found.pair.has(1))[0].pair)
   expect Trial.of(nest, Level.missing.ring).egg_test.verdict == :safe
-}
-
-// Flips the crossings of loose twigs at random until none is loose.
-fn weave_in(edit nest: Nest) {
-  var rng = random.new(1)
-  for _ in 0..2000 {
-    loose = grips(nest).find(:loose) else return
-    found = rng.choice(crossings_along(nest.crossings(), loose)) else return
-    nest.flip(found.pair)
-  }
 }

@@ -1,7 +1,9 @@
 import test_tabs { css, open_tab, wait }
+import ./layouts { answer_poses }
 import ./player {
-  drag, flip_needlessly, go_to_level, grips_drawn, mend_first_nest, open_level, report,
+  drag, flip_needlessly, go_to_level, grips_drawn, mend_first_nest, open_level, open_nest, report,
 }
+import ./samples { knot, last_nest }
 
 with test_tabs
 
@@ -105,4 +107,16 @@ test "twigs that cross on the door count as used, and fall" {
   player.lift(tab)
   expect tab.count(css(".fallen")) == 2 and tab.count(css(".left-behind .twig")) == 5
   expect tab.count(css(".aloft .twig")) == 0
+}
+
+test "a sound mat earns nothing while there's a separate knot on the door" {
+  tab = open_nest(:clutch, last_nest(answer_poses(:clutch) + knot(400)))
+  expect tab.texts(css(".tally strong"))[0] == "14 held"
+  player.lift(tab)
+  expect report(tab) == ["The nest came apart", "14 twigs held, but in 2 separate pieces."]
+  expect tab.count(css(".level-egg.built")) == 0 and tab.count(css(".egg")) == 0
+
+  sound = open_nest(:clutch, last_nest(answer_poses(:clutch)))
+  player.lift(sound)
+  expect report(sound)[0] == "It holds!" and sound.is_visible("You've earned a feather!")
 }

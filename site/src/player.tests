@@ -1,5 +1,8 @@
 // What a player does and sees, for the page tests. Points are the mailbox floor's own.
-import test_tabs { BrowserTab, css, open_tab, wait }
+import json
+import test_tabs { BrowserTab, css, open_blank_tab, open_tab, wait }
+import ./level { Level }
+import ./nest { Nest }
 
 pub fn board() -> Text { css("#board") }
 
@@ -7,6 +10,27 @@ pub fn open_level(number: Int) -> BrowserTab {
   tab = open_tab("/")
   tab.set_frame_rate(10)
   go_to_level(tab, number)
+  tab
+}
+
+pub fn open_with(saved_text: Str) -> BrowserTab {
+  tab = open_blank_tab()
+  tab.store(:local, "nest-without-glue", saved_text)
+  tab.visit("/")
+  tab
+}
+
+pub fn open_nest(level: Level, nest: Nest) -> BrowserTab {
+  tab = open_with(
+    json.fill(
+      `{"level": ?, "nests": [[?, {"poses": ?, "raised": ?}]]}`,
+      level,
+      level,
+      nest.twigs.map(twig => twig.pose),
+      nest.raised.keys(),
+    )
+  )
+  tab.set_frame_rate(10)
   tab
 }
 

@@ -1,7 +1,7 @@
-import test_tabs { BrowserTab, css, open_blank_tab, open_tab, wait }
+import test_tabs { BrowserTab, css, open_tab, wait }
 import ./player {
   drag, flip_needlessly, go_to_level, grips_drawn, has_tip_at, lift, mend_first_nest, open_level,
-  report,
+  open_with, report,
 }
 import ./samples
 import ./trial { Trial }
@@ -10,13 +10,6 @@ with test_tabs
 
 fn feather_line(tab: BrowserTab) -> List<Text> { tab.texts(css(".feather :is(strong, small)")) }
 fn first_egg(tab: BrowserTab) -> Text { tab.name_of(css(".level-egg", text: "1")) }
-
-fn open_with(saved_text: Str) -> BrowserTab {
-  tab = open_blank_tab()
-  tab.store(:local, "nest-without-glue", saved_text)
-  tab.visit("/")
-  tab
-}
 
 test "each level's nest outlasts a reload, which opens the same level" {
   tab = open_level(1)

@@ -1,7 +1,9 @@
 // Nests for the other tests to use.
 import random
-import ./crossing { Pair }
+import ./crossing { Pair, crossings_along }
+import ./layouts { starting_nest }
 import ./nest { Nest }
+import ./trial { grips }
 import ./twig { Length, Pose, Twig }
 import ./vector { Vector }
 
@@ -58,4 +60,32 @@ fn woven_at_random(twigs: [Twig], edit rng: random.Rng) -> Nest {
   }
 
   Nest(twigs, raised)
+}
+
+// Four of the last level's twigs can hold one another if they're laid like this.
+pub fn knot(x: Int) -> List<Pose> {
+  [
+    Pose { x, y: 10, heading: 260 },
+    Pose { x, y: 10, heading: 110 },
+    Pose { x: x + 30, y: 20, heading: 80 },
+    Pose { x: x + 50, y: -20, heading: 70 },
+  ]
+}
+
+// The last level's nest, with its first twigs laid and woven in, and the rest on the door.
+pub fn last_nest(poses: [Pose]) -> Nest {
+  var nest = starting_nest(:clutch)
+  for twig, pose in poses { nest.move(twig, pose) }
+  weave_in(edit nest)
+  nest
+}
+
+// Flips the crossings of loose twigs at random until none is loose.
+pub fn weave_in(edit nest: Nest) {
+  var rng = random.new(1)
+  for _ in 0..2000 {
+    loose = grips(nest).find(:loose) else return
+    found = rng.choice(crossings_along(nest.crossings(), loose)) else return
+    nest.flip(found.pair)
+  }
 }
