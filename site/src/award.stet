@@ -4,7 +4,8 @@ import ./egg { Verdict }
 import ./layouts { starting_nest }
 import ./level { Level }
 import ./nest { Nest }
-import ./trial { is_spare, spare_twigs }
+import ./pieces { is_one_piece }
+import ./trial { Trial, is_spare, spare_twigs }
 
 // These go from worst to best.
 pub type Award = nothing | egg | feather
@@ -26,6 +27,13 @@ pub fn award_for(level: Level, nest: Nest, verdict: Verdict) -> Award {
     :feather
   } else {
     :egg
+  }
+}
+
+pub proof fn only_a_whole_nest_earns_an_award(level: Level, nest: Nest) {
+  claim if Trial.of(nest, level.ring) returns trial {
+    award_for(level, nest, trial.egg_test.verdict) == :nothing
+      or is_one_piece(nest.twigs.filter(twig => trial.kept.has(twig.id)))
   }
 }
 
