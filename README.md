@@ -25,6 +25,7 @@ Beyond the spec:
 - Any three crossings will do, neighbors or not, so over, under, under, over holds.
 - Twigs are arcs, so two can cross twice, and both crossings count. They cross where their center lines do.
 - A twig that's moved keeps the crossings that it still has, and lies on top at new ones.
+- The mat has to lift whole. Two survivors are in one piece when a chain of crossings between survivors joins them, whichever twig is on top, so a twig that falls joins nothing. Several pieces get no egg and no award, and that verdict comes before wide holes and the ring.
 - A hole is a space that the survivors enclose. It drops an egg if a circle as wide as the egg fits in it, and every hole counts, wherever it is.
 - The mat also has to enclose the dotted ring. Otherwise a tiny knot would solve every puzzle. It reaches half a twig's thickness past its center lines, even in a notch, where the bark reaches further.
 - A lift changes nothing, so fallen twigs go back where they were.
@@ -47,8 +48,9 @@ These hold for every nest. They take the geometry's word for whether and where t
 - **Survivors.** Every survivor is held by survivors, and no twig falls that belongs to any group that holds itself together. Any order of checking leaves the same twigs (holding.stet).
 - **Falls.** Each twig survives, falls once or is spare, and only one of those. As it falls, the twigs that haven't yet fallen don't hold it. It's spare just when its middle is past the hinge and it crosses nothing (trial.stet).
 - **Grips.** On the floor, a twig is called held just when it would survive, and loose just when it isn't spare and all the twigs together don't hold it (trial.stet).
-- **The egg test** is given exactly the survivors. It measures every outline that was found round a hole, wherever it is and however large, apart from slivers with an area of up to 1. A hole is only called wide if a point in it was found to have room for the egg. The egg is safe just when there's a mat, no hole is called wide, and the ring was measured as covered (trial.stet, mesh.stet, egg.stet). That the search finds such a point when there is one is only tested.
-- **Awards.** A nest earns an award just when its egg is safe, and a feather just when it's also within the level's limit on flips, moves or twigs (award.stet).
+- **Pieces.** Every survivor is in a piece, and two are in the same one just when a chain of crossings between survivors joins them. A nest is said to come apart just when it has several, and is told how many (pieces.stet, egg.stet).
+- **The egg test** is given exactly the survivors. It measures every outline that was found round a hole, wherever it is and however large, apart from slivers with an area of up to 1. A hole is only called wide if a point in it was found to have room for the egg. The egg is safe just when there's a mat, it's all one piece, no hole is called wide, and the ring was measured as covered (trial.stet, mesh.stet, egg.stet). That the search finds such a point when there is one is only tested.
+- **Awards.** A nest earns an award just when its egg is safe, and so only if its survivors are all one piece. It earns a feather just when it's also within the level's limit on flips, moves or twigs (award.stet).
 - **Saving.** The poses and crossings that are taken from a nest to be saved give the same nest back (progress.stet). Their trip through JSON and the browser's storage is only tested.
 - **Changing a lifted nest.** The four functions that change or replace the nest each call `put_down`, which clears the lift that's shown (game.stet, lifting.stet). This rests on Stet's experimental model of a page, and wouldn't cover a fifth. The tested claims below would, once a test ran it during a lift.
 
@@ -79,7 +81,7 @@ It's all in site/src, with each file's tests and styles beside it.
 | Part | Files |
 |-|-|
 | Geometry | vector, arc, twig, crossing, outline, mesh |
-| Rules | holding, nest, egg, trial, gesture |
+| Rules | holding, nest, pieces, egg, trial, gesture |
 | Puzzles | level, layouts, award, hint, words |
 | State | game, lifting, progress, keys, camera, sound |
 | Views | app, board, panel, toolbar, help, scenery, wren, paths, and those that end in `_view` |

@@ -1,8 +1,10 @@
 // The egg test. An egg may roll anywhere on the mat, so no hole may be wide enough to drop it. It
 // may be laid anywhere in a ring round the floor's middle, so the mat has to cover that ring.
+// A mat that's in several pieces gets no egg at all.
 import ./arc { Arc }
 import ./mesh { Mesh }
 import ./outline { Outline }
+import ./pieces { is_one_piece, pieces_of }
 import ./twig { Twig, thickness }
 import ./vector { Vector }
 
@@ -24,17 +26,28 @@ pub data Hole {
   drop: Vector?,  // This is where an egg would fall through, if there's room for one.
 }
 
-pub type Verdict = no_mat | wide_holes(count: Int) | ring_uncovered | safe
+pub type Verdict = no_mat | in_pieces(count: Int) | wide_holes(count: Int) | ring_uncovered | safe
 
-pub data EggTest { holes: List<Hole>, rims: List<Outline>, verdict: Verdict }
+pub fn Verdict.gets_an_egg(self) -> Bool { self is not :no_mat | :in_pieces(_) }
+
+pub data EggTest {
+  pieces: List<List<Twig>>,
+  holes: List<Hole>,
+  rims: List<Outline>,
+  verdict: Verdict,
+}
 
 pub fn test_egg(mat: [Twig], ring: F64) -> EggTest {
   claim (result.verdict is :safe)
     == (not mat.is_empty()
+      and is_one_piece(mat)
       and result.holes.all(hole => hole.drop is none)
       and result.rims.any(rim => covers(rim, ring)))
   claim (result.verdict is :no_mat) == mat.is_empty()
+  claim (result.verdict is :in_pieces(_)) == not is_one_piece(mat)
+  claim identical(result.pieces, pieces_of(mat))
   claim match result.verdict {
+    :in_pieces(count) => count == result.pieces.size
     :wide_holes(count) => 0 < count == result.holes.count(hole => hole.drop is not none)
     :ring_uncovered | :safe => result.holes.all(hole => hole.drop is none)
     :no_mat => true
@@ -46,12 +59,15 @@ pub fn test_egg(mat: [Twig], ring: F64) -> EggTest {
   claim every hole in result.holes { identical(hole.drop, find_drop(hole.outline, lines)) }
   claim identical(result.rims, Mesh.of(lines).rims)
 
+  pieces = pieces_of(mat)
   arcs = mat.map(twig => twig.arc())
   found = Mesh.of(arcs)
   holes = found.holes.map(outline => Hole { outline, drop: find_drop(outline, arcs) })
   wide = holes.count(hole => hole.drop is not none)
   verdict: Verdict = if mat.is_empty() {
     :no_mat
+  } else if pieces.size > 1 {
+    :in_pieces(pieces.size)
   } else if wide > 0 {
     :wide_holes(wide)
   } else if found.rims.any(rim => covers(rim, ring)) {
@@ -60,7 +76,7 @@ pub fn test_egg(mat: [Twig], ring: F64) -> EggTest {
     :ring_uncovered
   }
 
-  EggTest { holes, rims: found.rims, verdict }
+  EggTest { pieces, holes, rims: found.rims, verdict }
 }
 
 // Where to show an egg falling: through a wide hole, or else just past the mat's nearest edge.
@@ -71,7 +87,7 @@ pub fn EggTest.way_down(self, mat: [Twig]) -> Vector? {
   match @verdict {
     :wide_holes(_) => @holes.filter_map(hole => hole.drop).min_by(drop => drop.length())
     :ring_uncovered => nearest_open_air(@rims, mat.map(twig => twig.arc()))
-    :no_mat | :safe => none
+    :no_mat | :in_pieces(_) | :safe => none
   }
 }
 

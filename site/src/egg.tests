@@ -1,6 +1,6 @@
 import math { pi }
 import random
-import ./crossing { Crossing, Pair }
+import ./crossing { Crossing, Pair, find_crossings }
 import ./samples { across, basket, down, heap, scatter, woven }
 
 test "with no twigs there's no mat" { expect test_egg([], 10.0).verdict == :no_mat }
@@ -47,7 +47,7 @@ test "a wide hole counts even outside the ring, and the egg falls through its mi
   expect drops[0].distance_to(Vector { x: 80.0, y: 80.0 }) < 3.0
 }
 
-test "a wide hole spoils a safe mat from any corner of the mailbox" {
+test "a wide hole is found in any corner of the mailbox, though separate pieces come first" {
   (x, y) = (each(-240, 540), each(-230, 230))
   mat = basket([-30, 30], [-30, 30]).twigs
   frame = [-42, 42].flat_map(side => [
@@ -55,7 +55,9 @@ test "a wide hole spoils a safe mat from any corner of the mailbox" {
     down(x + side, y: y, length: 100),
   ])
   expect test_egg(mat, 20.0).verdict == :safe
-  expect test_egg(woven(mat + frame).twigs, 20.0).verdict == :wide_holes(1)
+  found = test_egg(woven(mat + frame).twigs, 20.0)
+  expect found.holes.count(hole => hole.drop is not none) == 1
+  expect found.verdict == :in_pieces(2) and found.way_down(mat + frame) is none
 }
 
 test "a bare frame drops the egg, however large it is" {
@@ -174,12 +176,13 @@ test "an egg rolls off at the nearest place that's clear of the mat" {
 }
 
 test "an egg that's lost is shown falling clear of every twig" (seed: u32) {
-  nest = each(heap(seed), scatter(seed, 6))
-  arcs = nest.twigs.map(twig => twig.arc())
-  found = test_egg(nest.twigs, 280.0)
-  point = found.way_down(nest.twigs) else panic("none of these mats covers so wide a ring")
-  expect arcs.all(line => line.distance_to(point) >= 40.0) and point.length() < 700.0
-  expect is_surrounded(point, arcs, nest.crossings()) == (found.verdict is :wide_holes(_))
+  for mat in pieces_of(each(heap(seed), scatter(seed, 6)).twigs) {
+    arcs = mat.map(twig => twig.arc())
+    found = test_egg(mat, 280.0)
+    point = found.way_down(mat) else panic("none of these mats covers so wide a ring")
+    expect arcs.all(line => line.distance_to(point) >= 40.0) and point.length() < 700.0
+    expect is_surrounded(point, arcs, find_crossings(arcs)) == (found.verdict is :wide_holes(_))
+  }
 }
 
 test "the searches' limits leave room for the longest twig in the farthest place" (twig: Twig) {

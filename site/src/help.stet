@@ -23,6 +23,10 @@ pub view Help() {
         "A twig is held if any three crossings along it go over, under, over, or the reverse. Only crossings with held twigs count, so one loose twig can free the rest."
       </p>
       <p>
+        <strong>"Keep it whole. "</strong>
+        "The twigs that are left have to be one piece, joined by a chain of crossings. A twig that falls joins nothing, and separate pieces drift apart and get no egg."
+      </p>
+      <p>
         <strong>"Mind the egg. "</strong>
         "The twigs that are left have to enclose the dotted ring, and leave no hole anywhere that an egg could slip through. A long, thin hole is fine."
       </p>

@@ -24,7 +24,7 @@ pub view LiftedNest(scene: Scene) {
   }
   <path class="cast-shadow" d={paths.center_lines(@aloft)}/>
   <g class="aloft">
-    if scene.stage != :shedding {
+    if scene.stage != :shedding and scene.trial.egg_test.verdict.gets_an_egg() {
       <Holes found={scene.trial.egg_test} ring={game.level.ring}/>
     }
     <circle class="ring" r={game.level.ring}/>

@@ -41,7 +41,7 @@ pub action lift() {
     await sleep(500ms)
   }
 
-  if outcome.egg_test.verdict != :no_mat {
+  if outcome.egg_test.verdict.gets_an_egg() {
     enter(:lining)
     await sleep(1s)
     enter(:laying)

@@ -4,6 +4,7 @@ import ./player {
   drag, flip_needlessly, go_to_level, grips_drawn, mend_first_nest, open_level, open_nest, report,
 }
 import ./samples { knot, last_nest }
+import ./twig { Pose }
 
 with test_tabs
 
@@ -119,4 +120,22 @@ test "a sound mat earns nothing while there's a separate knot on the door" {
   sound = open_nest(:clutch, last_nest(answer_poses(:clutch)))
   player.lift(sound)
   expect report(sound)[0] == "It holds!" and sound.is_visible("You've earned a feather!")
+}
+
+test "a twig that lies across two knots only joins them once it's woven in" {
+  var nest = last_nest(knot(-150) + knot(160))
+  nest.move(8, Pose { x: 20, y: 0, heading: 0 })
+  tab = open_nest(:clutch, nest)
+  player.lift(tab)
+  expect tab.count(css(".fallen")) == 1 and tab.count(css(".fallen [data-twig='8']")) == 1
+  expect report(tab) == ["The nest came apart", "8 twigs held, but in 2 separate pieces."]
+  expect tab.count(css(".egg, .moss, .bare")) == 0 and not tab.is_checked("Show holes")
+
+  tab.click("Put it back")
+  tab.focus("Twig 9, loose")
+  tab.click("over twig 1")
+  player.lift(tab)
+  expect report(tab)
+    == ["The egg rolled off", "9 twigs held, but their mat doesn't cover all of the dotted ring."]
+  expect tab.count(css(".egg")) == 1 and tab.count(css(".bare")) == 1
 }

@@ -17,6 +17,7 @@ pub table briefing(level: Level) -> Str {
 pub fn headline(verdict: Verdict) -> Str {
   match verdict {
     :no_mat => "Nothing held"
+    :in_pieces(_) => "The nest came apart"
     :wide_holes(_) => "The egg fell through"
     :ring_uncovered => "The egg rolled off"
     :safe => "It holds!"
@@ -26,6 +27,7 @@ pub fn headline(verdict: Verdict) -> Str {
 pub fn explanation(verdict: Verdict, kept: Int, level: Level) -> Text {
   match verdict {
     :no_mat => "A twig has to go over, under, over, or the reverse, on twigs that are held too."
+    :in_pieces(count) => "{kept} twigs held, but in {count} separate pieces."
     :wide_holes(count) =>
       "{kept} twigs held, but they leave {count.with_noun("hole", "holes")} wider than an egg."
     :ring_uncovered => "{kept} twigs held, but their mat doesn't cover all of the dotted ring."
