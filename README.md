@@ -25,7 +25,7 @@ Beyond the spec:
 - Any three crossings will do, neighbors or not, so over, under, under, over holds.
 - Twigs are arcs, so two can cross twice, and both crossings count. They cross where their center lines do.
 - A twig that's moved keeps the crossings that it still has, and lies on top at new ones.
-- The mat has to lift whole. Two survivors are in one piece when a chain of crossings between survivors joins them, whichever twig is on top, so a twig that falls joins nothing. Several pieces get no egg and no award, and that verdict comes before wide holes and the ring.
+- The mat has to lift whole. Two survivors are in one piece when a chain of crossings between survivors joins them, whichever twig is on top, so a twig that falls joins nothing. Several pieces drift apart, and get no egg and no award, and that verdict comes before wide holes and the ring.
 - A hole is a space that the survivors enclose. It drops an egg if a circle as wide as the egg fits in it, and every hole counts, wherever it is.
 - The mat also has to enclose the dotted ring. Otherwise a tiny knot would solve every puzzle. It reaches half a twig's thickness past its center lines, even in a notch, where the bark reaches further.
 - A lift changes nothing, so fallen twigs go back where they were.
@@ -84,6 +84,6 @@ It's all in site/src, with each file's tests and styles beside it.
 | Rules | holding, nest, pieces, egg, trial, gesture |
 | Puzzles | level, layouts, award, hint, words |
 | State | game, lifting, progress, keys, camera, sound |
-| Views | app, board, panel, toolbar, help, scenery, wren, paths, and those that end in `_view` |
+| Views | app, board, panel, toolbar, help, scenery, wren, paths, drift, and those that end in `_view` |
 
 It uses Stet's look, icons, tabs, tooltips, dialog, shortcuts and extra/undo. It leaves out extra/zoomable and extra/gestures, which pan and zoom a whole picture, where a drag here slides or turns one twig. It leaves out toasts because a lift's result has to stay while you study the nest.

@@ -11,6 +11,10 @@
   animation: fall 0.6s ease-in both;
 }
 
+.piece {
+  animation: drift 1.6s ease-in-out;
+}
+
 .cast-shadow {
   fill: none;
   stroke: #00000030;
@@ -37,6 +41,10 @@
   70% { scale: var(--far); }
   85% { scale: calc(var(--far) + 0.03); }
   to { scale: var(--far); opacity: 0.45; }
+}
+
+@keyframes drift {
+  from { translate: 0 0; }
 }
 
 @keyframes cast {

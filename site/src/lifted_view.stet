@@ -1,9 +1,11 @@
 // A nest in the air, and the twigs that have fallen from it.
+import ./drift { drifts }
 import ./egg_view { Clutch, FallingEgg, Holes }
 import ./game
 import ./lifting { Scene }
 import ./paths
 import ./trial { grips_aloft }
+import ./twig { Twig }
 import ./twig_view { TwigShape, WovenTwigs }
 import ./wren { Wren }
 
@@ -22,13 +24,23 @@ pub view LiftedNest(scene: Scene) {
       <TwigShape twig={game.nest.twigs[id]} grip={game.grips[id]}/>
     </g>
   }
-  <path class="cast-shadow" d={paths.center_lines(@aloft)}/>
+  <g class="cast-shadow">
+    <Drifting scene={scene} aloft={@aloft}>
+      view part(twigs) {
+        <path d={paths.center_lines(twigs)}/>
+      }
+    </Drifting>
+  </g>
   <g class="aloft">
     if scene.stage != :shedding and scene.trial.egg_test.verdict.gets_an_egg() {
       <Holes found={scene.trial.egg_test} ring={game.level.ring}/>
     }
     <circle class="ring" r={game.level.ring}/>
-    <WovenTwigs nest={game.nest} shown={@aloft} grips={grips_aloft(game.nest, @aloft)}/>
+    <Drifting scene={scene} aloft={@aloft}>
+      view part(twigs) {
+        <WovenTwigs nest={game.nest} shown={twigs} grips={grips_aloft(game.nest, @aloft)}/>
+      }
+    </Drifting>
     if scene.stage is :laying | :done {
       if scene.trial.egg_test.verdict == :safe {
         <Clutch count={game.level.eggs}/>
@@ -45,5 +57,18 @@ pub view LiftedNest(scene: Scene) {
         </g>
       </g>
     </g>
+  }
+}
+
+// Draws the twigs that are in the air all together, or a piece at a time once they've come apart.
+view Drifting(scene: Scene, aloft: [Twig], part: view([Twig])) {
+  found = scene.trial.egg_test
+
+  if scene.stage == :done and found.verdict is :in_pieces(_) {
+    for at, drift in drifts(found.pieces) key at {
+      <g class="piece" style.translate="{drift.x}px {drift.y}px">part(found.pieces[at])</g>
+    }
+  } else {
+    part(aloft)
   }
 }

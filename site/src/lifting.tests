@@ -139,3 +139,16 @@ test "a twig that lies across two knots only joins them once it's woven in" {
     == ["The egg rolled off", "9 twigs held, but their mat doesn't cover all of the dotted ring."]
   expect tab.count(css(".egg")) == 1 and tab.count(css(".bare")) == 1
 }
+
+test "separate pieces rise together, and then drift apart with their shadows" {
+  tab = open_nest(:clutch, last_nest(knot(-150) + knot(160)))
+  tab.set_reduced_motion(true)
+  tab.click("Lift the nest")
+  ends = css(".aloft :is([data-twig='0'], [data-twig='4'])")
+  before = tab.bounding_boxes(ends)
+  expect tab.count(css(".piece")) == 0
+  wait(12s)
+  after = tab.bounding_boxes(ends)
+  expect after[0].x < before[0].x - 20.0 and after[1].x > before[1].x + 20.0
+  expect tab.count(css(".aloft .piece .twig")) == 8 and tab.count(css(".cast-shadow .piece")) == 2
+}
