@@ -132,6 +132,24 @@ test "a damaged save gives a fresh nest" {
   expect grips_drawn(tab) == [0, 4, 2, 0]
 }
 
+test "an unreadable nest and an unknown puzzle cost the player nothing else" {
+  tab = open_with(
+    `{"level":"missing","awards":[["crossing","feather"],["dominoes","egg"],["thistle","egg"]],"nests":[["dominoes",{"poses":[{"x":0,"y":0,"heading":400}],"raised":[]}]]}`
+  )
+  expect report(tab)[0] == "The missing twig"
+  expect first_egg(tab) == "One wrong crossing, built with a feather"
+  go_to_level(tab, 4)
+  expect tab.name_of(css(".level-egg", text: "4")) == "Dominoes, built"
+  expect grips_drawn(tab) == [0, 8, 1, 0] and tab.is_disabled("Start over")
+
+  go_to_level(tab, 2)
+  tab.press_in("Twig 6, spare", "left")
+  tab.reload()
+  expect feather_line(tab)[1] == "1 moved so far"
+  expect tab.texts(css(".level-egg.built")) == ["1", "4"]
+  expect first_egg(tab) == "One wrong crossing, built with a feather"
+}
+
 test "the game goes on when nothing can be saved" {
   tab = open_level(1)
   tab.set_storage_full(true)
