@@ -10,6 +10,7 @@ import ./nest { Nest }
 import ./twig { Pose, Twig }
 
 data SavedNest { poses: List<Pose>, raised: List<Pair> }
+SavedNest is Json
 
 fn SavedNest.of(nest: Nest) -> SavedNest {
   SavedNest { poses: nest.twigs.map(twig => twig.pose), raised: nest.raised.keys() }

@@ -150,6 +150,87 @@ test "an unreadable nest and an unknown puzzle cost the player nothing else" {
   expect first_egg(tab) == "One wrong crossing, built with a feather"
 }
 
+// Every level has an award, and a nest that isn't as it starts.
+fn full_progress() -> Progress {
+  var full = Progress { level: :willow }
+  for level in Level.all {
+    var nest = starting_nest(level)
+    nest.move(0, Pose { x: level.number(), y: 20, heading: 40 })
+    full.nests[level] = SavedNest.of(nest)
+    full.awards[level] = if level.number() % 2 == 0 { :egg } else { :feather }
+  }
+
+  full
+}
+
+// Going to the last level makes the page save all that it could read.
+fn kept_from(saved_text: Str) -> Progress {
+  tab = open_with(saved_text)
+  go_to_level(tab, 9)
+  json.decode<Progress>(tab.stored(:local, "nest-without-glue") else "")
+}
+
+// Ways to spoil a level's entry in a list, which all leave the save as JSON.
+fn spoiled<T: Json>(level: Level, value: T) -> List<Text> {
+  (name, written) = (json.encode(level), json.encode(value))
+  ["null", "7", "[]", "[{name}]", "[\"thistle\",{written}]", "[[],{written}]"]
+    + ["null", `"gold"`, "1e999", "\{}", `{"a":1,"a":2}`, "[".repeat(200) + "]".repeat(200)].map(
+      junk => "[{name},{junk}]"
+    )
+}
+
+test "whatever is wrong with one award, only that award is lost" {
+  set_time_limit(120s)
+  (full, level) = (full_progress(), each(Level.crossing, Level.wreath))
+  award = full.awards.get(level) else panic("every level has one")
+  text = json.encode(full).replace(json.encode((level, award)), each(spoiled(level, award)))
+  var expected = Progress { ..full, level: :clutch }
+  expected.awards.swap_remove(level)
+  expect kept_from(text) == expected
+}
+
+test "whatever is wrong with one nest, only that nest is lost" {
+  set_time_limit(120s)
+  (full, level) = (full_progress(), each(Level.crossing, Level.wreath))
+  nest = full.nests.get(level) else panic("every level has one")
+  entry = json.encode((level, nest))
+  slips = [
+    entry.replace(`"heading":40`, `"heading":400`),
+    entry.replace(`"y":20`, `"y":20.5`),
+    entry.replace(`"y":20,`, ""),
+    entry.replace(`"raised":[`, `"raised":[{"first":1,"second":1},`),
+    json.encode((level, SavedNest { ..nest, poses: nest.poses[1..] })),
+  ]
+
+  text = json.encode(full).replace(entry, each(spoiled(level, nest) + slips))
+  var expected = Progress { ..full, level: :clutch }
+  expected.nests.swap_remove(level)
+  expect kept_from(text) == expected
+}
+
+test "an entry whose name has turned into another level's doesn't displace that level's own" {
+  (full, name) = (full_progress(), each("missing", "dominoes"))
+  kept = kept_from(json.encode(full).replace("[\"{name}\"", `["scratch"`))
+  expect kept.awards.get(:scratch) == :feather
+    and kept.nests.get(:scratch) == full.nests.get(:scratch)
+  expect kept.awards.size == 8 and kept.nests.size == 8
+}
+
+test "the last level, the awards and the nests are each read without the others" {
+  (full, junk) = (full_progress(), each("null", "7", `"thistle"`, `{"a":1,"a":2}`))
+  text = json.encode(full)
+  expected = Progress { ..full, level: :clutch }
+  expect kept_from(text) == expected
+  expect kept_from(text.replace(json.encode(full.awards), junk))
+    == Progress { ..expected, awards: Map() }
+  expect kept_from(text.replace(json.encode(full.nests), junk))
+    == Progress { ..expected, nests: Map() }
+
+  lost_place = text.replace(`"level":"willow"`, "\"level\":{junk}")
+  expect report(open_with(lost_place))[0] == "One wrong crossing"
+  expect kept_from(lost_place) == expected
+}
+
 test "the game goes on when nothing can be saved" {
   tab = open_level(1)
   tab.set_storage_full(true)
