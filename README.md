@@ -33,6 +33,7 @@ Beyond the spec:
 - A feather counts only how the nest differs from its start, so trying things and using hints is free. A twig counts as used unless it's spare.
 - A twig is spare if its middle is on the door and it crosses nothing. Spare twigs have their own color and their own line in the tally, whose numbers add up to the puzzle's twigs.
 - An end is marked if its twig would make a new crossing by running on along its curve for 10 more units, which is one twig's thickness. The mark follows a drag, and is hidden during a lift. It changes no rule, and takes no clicks.
+- A damaged save loses only what can't be read. An unreadable nest opens at its start and keeps its award, and an unreadable award leaves its nest alone. Entries for unknown puzzles are ignored, and an unreadable last puzzle opens nest 1. A save that isn't JSON at all starts afresh.
 
 ## Limits
 
@@ -51,7 +52,7 @@ These hold for every nest. They take the geometry's word for whether and where t
 - **Pieces.** Every survivor is in a piece, and two are in the same one just when a chain of crossings between survivors joins them. A nest is said to come apart just when it has several, and is told how many (pieces.stet, egg.stet).
 - **The egg test** is given exactly the survivors. It measures every outline that was found round a hole, wherever it is and however large, apart from slivers with an area of up to 1. A hole is only called wide if a point in it was found to have room for the egg. The egg is safe just when there's a mat, it's all one piece, no hole is called wide, and the ring was measured as covered (trial.stet, mesh.stet, egg.stet). That the search finds such a point when there is one is only tested.
 - **Awards.** A nest earns an award just when its egg is safe, and so only if its survivors are all one piece. It earns a feather just when it's also within the level's limit on flips, moves or twigs (award.stet).
-- **Saving.** The poses and crossings that are taken from a nest to be saved give the same nest back (progress.stet). Their trip through JSON and the browser's storage is only tested.
+- **Saving.** The poses and crossings that are taken from a nest to be saved give the same nest back (progress.stet). In a damaged save, every readable award is kept unless its puzzle has a better one, every puzzle with a readable nest gets one, and nothing is made up, whatever the other entries hold. Splitting a save into its entries, and the trip through JSON and the browser's storage, are only tested.
 - **Changing a lifted nest.** The four functions that change or replace the nest each call `put_down`, which clears the lift that's shown (game.stet, lifting.stet). This rests on Stet's experimental model of a page, and wouldn't cover a fifth. The tested claims below would, once a test ran it during a lift.
 
 Working out a lift, the twigs' grips and the place where an egg falls **always ends, and never panics,** unless memory runs out. The two searches in egg.stet end because they count their rounds, and it's only tested that they have enough. The claims on moves, awards and saving are for calls that return, and nothing proves that the views and handlers can't panic.

@@ -167,7 +167,11 @@ fn full_progress() -> Progress {
 fn kept_from(saved_text: Str) -> Progress {
   tab = open_with(saved_text)
   go_to_level(tab, 9)
-  json.decode<Progress>(tab.stored(:local, "nest-without-glue") else "")
+  var kept = json.decode<Progress>(tab.stored(:local, "nest-without-glue") else "")
+
+  // A nest with the wrong number of twigs may stay in the save, but it's never opened.
+  kept.nests.retain((level, nest) => nest.poses.size == level.twigs)
+  kept
 }
 
 // Ways to spoil a level's entry in a list, which all leave the save as JSON.
