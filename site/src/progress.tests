@@ -163,15 +163,18 @@ fn full_progress() -> Progress {
   full
 }
 
+// A nest with the wrong number of twigs may stay in the save, but it's never opened.
+fn read_from(saved_text: Str) -> Progress {
+  var kept = read_progress(saved_text) else panic("it's still JSON")
+  kept.nests.retain((level, nest) => nest.poses.size == level.twigs)
+  kept
+}
+
 // Going to the last level makes the page save all that it could read.
 fn kept_from(saved_text: Str) -> Progress {
   tab = open_with(saved_text)
   go_to_level(tab, 9)
-  var kept = json.decode<Progress>(tab.stored(:local, "nest-without-glue") else "")
-
-  // A nest with the wrong number of twigs may stay in the save, but it's never opened.
-  kept.nests.retain((level, nest) => nest.poses.size == level.twigs)
-  kept
+  json.decode<Progress>(tab.stored(:local, "nest-without-glue") else "")
 }
 
 // Ways to spoil a level's entry in a list, which all leave the save as JSON.
@@ -184,32 +187,30 @@ fn spoiled<T: Json>(level: Level, value: T) -> List<Text> {
 }
 
 test "whatever is wrong with one award, only that award is lost" {
-  set_time_limit(120s)
-  (full, level) = (full_progress(), each(Level.crossing, Level.wreath))
+  (full, level) = (full_progress(), each(Level.all))
   award = full.awards.get(level) else panic("every level has one")
   text = json.encode(full).replace(json.encode((level, award)), each(spoiled(level, award)))
-  var expected = Progress { ..full, level: :clutch }
+  var expected = copy full
   expected.awards.swap_remove(level)
-  expect kept_from(text) == expected
+  expect read_from(text) == expected
 }
 
 test "whatever is wrong with one nest, only that nest is lost" {
-  set_time_limit(120s)
-  (full, level) = (full_progress(), each(Level.crossing, Level.wreath))
+  (full, level) = (full_progress(), each(Level.all))
   nest = full.nests.get(level) else panic("every level has one")
   entry = json.encode((level, nest))
   slips = [
     entry.replace(`"heading":40`, `"heading":400`),
     entry.replace(`"y":20`, `"y":20.5`),
     entry.replace(`"y":20,`, ""),
-    entry.replace(`"raised":[`, `"raised":[{"first":1,"second":1},`),
+    entry.replace(`"raised":[`, `"raised":[{"first":1,"second":1}],"unused":[`),
     json.encode((level, SavedNest { ..nest, poses: nest.poses[1..] })),
   ]
 
   text = json.encode(full).replace(entry, each(spoiled(level, nest) + slips))
-  var expected = Progress { ..full, level: :clutch }
+  var expected = copy full
   expected.nests.swap_remove(level)
-  expect kept_from(text) == expected
+  expect read_from(text) == expected
 }
 
 test "an entry whose name has turned into another level's doesn't displace that level's own" {
