@@ -1,5 +1,6 @@
-import test_tabs { css }
-import ./player { go_to_level, grips_drawn, mend_first_nest, open_level }
+import random
+import test_tabs { css, open_tab }
+import ./player { go_to_level, grips_drawn, has_tip_at, mend_first_nest, open_level }
 
 with test_tabs
 
@@ -26,4 +27,101 @@ test "the nest that Start over replaced is let go once the nest is changed again
   tab.click(css(".passes button:first-child"))
   tab.reload()
   expect tab.is_visible("1 flipped so far") and grips_drawn(tab)[0] == 0 and tab.is_disabled("Undo")
+}
+
+type Step = left | right | start_over | undo | redo | lift | other_level | reload | other_tab
+
+// Only the third level's first twig moves, so its tip tells one nest from another.
+data Version { tip: F64 = 347.0, is_start_over: Bool = false }
+
+// The nests that Undo and Redo go between, and which of them is showing.
+data Timeline { versions: List<Version> = [Version {}], now: Int = 0 }
+
+fn Timeline.tip(self) -> F64 { @versions[@now].tip }
+
+fn Timeline.add(edit self, version: Version) {
+  @versions.truncate(@now + 1)
+  @versions.push(version)
+  @now += 1
+}
+
+// Only a Start over can still be undone when the player comes back.
+fn Timeline.leave(edit self) {
+  earliest = if @versions[@now].is_start_over { @now - 1 } else { @now }
+  self = Timeline { versions: @versions[earliest..@now + 1], now: @now - earliest }
+}
+
+test "whatever the player does, Undo and Redo agree with a plain list of nests" {
+  set_time_limit(120s)
+  var rng = random.new(each(1, 2, 3)), model = Timeline {}
+  tab = open_level(3)
+  for _ in 0..70 {
+    step = Step.all[rng.below(Step.all.size)]
+    match step {
+      :left | :right => {
+        tab.press_in(css(".tab-stop[aria-label^='Twig 1,']"), step.name)
+        tab.press_in("Lift the nest", "escape")
+        model.add(Version { tip: model.tip() + (if step == :left { -10.0 } else { 10.0 }) })
+      }
+      :start_over => if model.tip() != 347.0 {
+        tab.click("Start over")
+        model.add(Version { is_start_over: true })
+      }
+      :undo => {
+        tab.press_in("Lift the nest", "ctrl+z")
+        model.now = max(model.now - 1, 0)
+      }
+      :redo => {
+        tab.press_in("Lift the nest", "ctrl+shift+z")
+        model.now = min(model.now + 1, model.versions.size - 1)
+      }
+      :lift => for _ in 0..2 { tab.press_in(css(".actions button"), "l") }
+      :other_level => {
+        go_to_level(tab, 2)
+        tab.press_in("Twig 6, spare", "left")
+        tab.click("Start over")
+        go_to_level(tab, 3)
+        model.leave()
+      }
+      :reload => {
+        tab.reload()
+        model.leave()
+      }
+      :other_tab => if model.tip() != 347.0 {
+        other = open_tab("/")
+        other.click("Start over")
+        other.close()
+        model.add(Version { is_start_over: true })
+        model.leave()
+      }
+    }
+
+    expect has_tip_at(tab, 0, model.tip(), 219.0)
+    expect tab.is_enabled("Undo") == (model.now > 0)
+    expect tab.is_enabled("Redo") == (model.now < model.versions.size - 1)
+  }
+}
+
+type Detour = undo_and_redo | idle_redo | idle_drag | change_and_undo
+
+test "a Start over can still be undone after a detour that comes back to it" {
+  tab = open_level(3)
+  tab.press_in("Twig 1, spare", "left")
+  tab.click("Start over")
+  tab.reload()
+  match each(Detour.all) {
+    :undo_and_redo => for button in ["Undo", "Redo"] { tab.click(button) }
+    :idle_redo => tab.press_in("Lift the nest", "ctrl+shift+z")
+    :idle_drag => {
+      player.press_at(tab, 366.0, 0.0)
+      for x in [0.0, 366.0] { tab.point_at(player.board(), x, 0.0) }
+      tab.pointer_up()
+    }
+    :change_and_undo => for key in ["up", "ctrl+z"] { tab.press_in("Twig 1, spare", key) }
+  }
+
+  tab.reload()
+  expect has_tip_at(tab, 0, 347.0, 219.0)
+  tab.click("Undo")
+  expect has_tip_at(tab, 0, 337.0, 219.0) and tab.is_disabled("Undo")
 }
