@@ -30,6 +30,7 @@ Beyond the spec:
 - The mat also has to enclose the dotted ring. Otherwise a tiny knot would solve every puzzle. It reaches half a twig's thickness past its center lines, even in a notch, where the bark reaches further.
 - A lift changes nothing, so fallen twigs go back where they were.
 - Undo takes back one flip, drag or fresh start, or all the keys that moved a twig until it was let go.
+- Each puzzle keeps the nest that Start over replaced, until its nest is next changed. Undo brings that back, even after a change of puzzle or a reload, or in another tab. Redoing a Start over counts as one, and so does undoing all that came after it. No other step outlasts a change of puzzle or a reload.
 - A feather counts only how the nest differs from its start, so trying things and using hints is free. A twig counts as used unless it's spare.
 - A twig is spare if its middle is on the door and it crosses nothing. Spare twigs have their own color and their own line in the tally, whose numbers add up to the puzzle's twigs.
 - An end is marked if its twig would make a new crossing by running on along its curve for 10 more units, which is one twig's thickness. The mark follows a drag, and is hidden during a lift. It changes no rule, and takes no clicks.
@@ -52,7 +53,7 @@ These hold for every nest. They take the geometry's word for whether and where t
 - **Pieces.** Every survivor is in a piece, and two are in the same one just when a chain of crossings between survivors joins them. A nest is said to come apart just when it has several, and is told how many (pieces.stet, egg.stet).
 - **The egg test** is given exactly the survivors. It measures every outline that was found round a hole, wherever it is and however large, apart from slivers with an area of up to 1. A hole is only called wide if a point in it was found to have room for the egg. The egg is safe just when there's a mat, it's all one piece, no hole is called wide, and the ring was measured as covered (trial.stet, mesh.stet, egg.stet). That the search finds such a point when there is one is only tested.
 - **Awards.** A nest earns an award just when its egg is safe, and so only if its survivors are all one piece. It earns a feather just when it's also within the level's limit on flips, moves or twigs (award.stet).
-- **Saving.** The poses and crossings that are taken from a nest to be saved give the same nest back (progress.stet). In a damaged save, every readable award is kept unless its puzzle has a better one, every puzzle with a readable nest gets one, and nothing is made up, whatever the other entries hold. Splitting a save into its entries, and the trip through JSON and the browser's storage, are only tested.
+- **Saving.** The poses and crossings that are taken from a nest to be saved give the same nest back (progress.stet). Saving a puzzle's nest, and the one that Start over replaced, changes no other puzzle's and no award. In a damaged save, every readable award is kept unless its puzzle has a better one, every puzzle with a readable nest gets one, and nothing is made up, whatever the other entries hold. Splitting a save into its entries, and the trip through JSON and the browser's storage, are only tested.
 - **Changing a lifted nest.** The four functions that change or replace the nest each call `put_down`, which clears the lift that's shown (game.stet, lifting.stet). This rests on Stet's experimental model of a page, and wouldn't cover a fifth. The tested claims below would, once a test ran it during a lift.
 
 Working out a lift, the twigs' grips and the place where an egg falls **always ends, and never panics,** unless memory runs out. The two searches in egg.stet end because they count their rounds, and it's only tested that they have enough. The claims on moves, awards and saving are for calls that return, and nothing proves that the views and handlers can't panic.
@@ -71,6 +72,7 @@ A twig's length, bend and pose are in range, a crossing has two different twigs,
 - **The puzzles:** each starts unsolved, and has an answer that earns its feather.
 - **The lift that's shown.** After every event in every page test, two tested claims in lifting.stet check that its result and award are those of the nest and level as they are now, and that its twigs fall in order, before the egg is tried.
 - **Runs of keys.** A tested claim in game.stet checks, after the same events, that a run ends when its twig is let go.
+- **Undo and Start over,** against a plain list of nests, over random runs of moves, lifts, changes of puzzle, reloads and another tab's work.
 - **The page:** what it draws and says, the grips that it shows in the air, pointer, touch and keys, where it marks the focus, interrupted drags and lifts, undo, saving, keeping the best award, and two tabs at once.
 
 No test checks how the sounds sound, or how the animations move.

@@ -6,7 +6,7 @@ import ./layouts { starting_nest }
 import ./level { Level }
 import ./lifting
 import ./nest { Nest }
-import ./progress
+import ./progress { Draft }
 import ./sound
 import ./trial
 import ./vector { Vector }
@@ -22,8 +22,9 @@ pub var pointed_out = Set<Pair>()
 
 // A drag doesn't touch this until it's let go, so one that's interrupted leaves no trace. Each
 // function that changes it claims to put down any lift, whose result would be out of date.
-var settled = progress.nest_of(@level)
-var history = History<Nest>.new()
+var draft = progress.draft_of(@level)
+var history = history_behind(@draft)
+live settled = @draft.nest
 
 // If the latest change was a key's nudge, this is its twig. A run of those is undone as one.
 var nudged: Int? = none
@@ -47,7 +48,7 @@ pub fn open(next: Level) {
 
 // Another tab has saved something, which may be a change to this nest.
 pub fn catch_up() {
-  if progress.nest_of(@level) != @settled { load() }
+  if progress.draft_of(@level) != @draft { load() }
 }
 
 fn load() {
@@ -55,8 +56,15 @@ fn load() {
 
   interrupt()
   stop_working()
-  @settled = progress.nest_of(@level)
-  @history.clear()
+  @draft = progress.draft_of(@level)
+  @history = history_behind(@draft)
+}
+
+// Start over is the only step that outlasts a change of level or a reload.
+fn history_behind(loaded: Draft) -> History<Draft> {
+  var steps = History<Draft>.new()
+  if loaded.replaced is some(earlier) { steps.record(Draft { nest: earlier }) }
+  steps
 }
 
 pub fn show_holes(is_on: Bool) { @shows_holes = is_on }
@@ -92,14 +100,14 @@ pub fn nudge(by: Vector, degrees: Int) {
 
 pub fn start_over() {
   start = starting_nest(@level)
-  change(it => it = start)
+  change(it => it = start, replaced: copy @settled)
 }
 
 pub fn undo() {
   claim lifting.put_down called
 
   interrupt()
-  @history.undo(edit @settled)
+  @history.undo(edit @draft)
   save()
 }
 
@@ -107,7 +115,7 @@ pub fn redo() {
   claim lifting.put_down called
 
   interrupt()
-  @history.redo(edit @settled)
+  @history.redo(edit @draft)
   save()
 }
 
@@ -151,18 +159,19 @@ pub fn stop_working() {
   choose(none)
 }
 
-fn change(make_change: fn(edit Nest), is_new_step: Bool = true) {
+fn change(make_change: fn(edit Nest), is_new_step: Bool = true, take replaced: Nest? = none) {
   claim lifting.put_down called
 
   interrupt()
-  before = copy @settled
-  make_change(edit @settled)
-  if @settled == before { return }
-  if is_new_step { @history.record(before) }
+  var next = Draft { nest: @settled, replaced }
+  make_change(edit next.nest)
+  if next.nest == @settled { return }
+  if is_new_step { @history.record(@draft) }
+  @draft = next
   save()
 }
 
-fn save() { progress.save_nest(@level, @settled) }
+fn save() { progress.save_draft(@level, @draft) }
 
 // Ends any lift, drag or run of nudges, since the nest is about to change under it.
 fn interrupt() {

@@ -9,6 +9,9 @@ import ./level { Level }
 import ./nest { Nest }
 import ./twig { Pose, Twig }
 
+// A level's nest. If it came from Start over, this also has the nest that it replaced.
+pub data Draft { nest: Nest, replaced: Nest? = none }
+
 data SavedNest { poses: List<Pose>, raised: List<Pair> }
 SavedNest is Json
 
@@ -17,8 +20,8 @@ fn SavedNest.of(nest: Nest) -> SavedNest {
 }
 
 // The twigs' shapes aren't saved, so they come from the level's starting nest.
-fn SavedNest.restored(self, start: Nest) -> Nest {
-  if @poses.size != start.twigs.size { return start }
+fn SavedNest.restored(self, start: Nest) -> Nest? {
+  if @poses.size != start.twigs.size { return none }
   Nest(start.twigs.map(twig => Twig { ..twig, pose: @poses[twig.id] }), @raised)
 }
 
@@ -32,9 +35,30 @@ data Progress {
   level: Level = :crossing,
   awards: Map<Level, Award> = Map(),
   nests: Map<Level, SavedNest> = Map(),
+  replaced: Map<Level, SavedNest> = Map(),
 }
 
 Progress is Json
+
+fn Progress.keep(edit self, level: Level, draft: Draft) {
+  claim @nests.get(level) == SavedNest.of(draft.nest)
+  claim @replaced.get(level) == draft.replaced.map(nest => SavedNest.of(nest))
+  claim every other: Level {
+    if other != level {
+      @nests.get(other) == (old @nests).get(other)
+        and @replaced.get(other) == (old @replaced).get(other)
+    }
+  }
+
+  claim identical(@awards, old @awards)
+
+  @nests[level] = SavedNest.of(draft.nest)
+  if draft.replaced is some(nest) {
+    @replaced[level] = SavedNest.of(nest)
+  } else {
+    @replaced.swap_remove(level)
+  }
+}
 
 // If the save is damaged, each part and each entry is read by itself, so that none costs another.
 fn read_progress(text: Str) -> Progress? {
@@ -50,6 +74,7 @@ fn read_progress(text: Str) -> Progress? {
     level: json.try_decode<Level>(parts.at("level").json()) else :crossing,
     awards: read_awards(entries_of(parts.at("awards"))),
     nests: read_nests(entries_of(parts.at("nests"))),
+    replaced: read_nests(entries_of(parts.at("replaced"))),
   }
 }
 
@@ -109,17 +134,17 @@ live saved = storage.slot(
 pub fn last_level() -> Level { @saved.value.level }
 pub fn best_award(level: Level) -> Award { @saved.value.awards.get(level) else :nothing }
 
-pub fn nest_of(level: Level) -> Nest {
+pub fn draft_of(level: Level) -> Draft {
   start = starting_nest(level)
-  found = @saved.value.nests.get(level) else return start
-  found.restored(start)
+  Draft {
+    nest: @saved.value.nests.get(level)?.restored(start) else start,
+    replaced: @saved.value.replaced.get(level)?.restored(start),
+  }
 }
 
 pub fn save_level(level: Level) { @saved.change(it => it.level = level) }
 
-pub fn save_nest(level: Level, nest: Nest) {
-  @saved.change(it => it.nests[level] = SavedNest.of(nest))
-}
+pub fn save_draft(level: Level, draft: Draft) { @saved.change(it => it.keep(level, draft)) }
 
 pub fn save_award(level: Level, earned: Award) {
   @saved.change(it => it.awards[level] = earned.or_better(it.awards.get(level) else :nothing))

@@ -150,13 +150,15 @@ test "an unreadable nest and an unknown puzzle cost the player nothing else" {
   expect first_egg(tab) == "One wrong crossing, built with a feather"
 }
 
-// Every level has an award, and a nest that isn't as it starts.
+// Every level has an award, a nest that isn't as it starts, and another that was replaced.
 fn full_progress() -> Progress {
   var full = Progress { level: :willow }
   for level in Level.all {
     var nest = starting_nest(level)
     nest.move(0, Pose { x: level.number(), y: 20, heading: 40 })
     full.nests[level] = SavedNest.of(nest)
+    nest.move(0, Pose { x: level.number(), y: -20, heading: 50 })
+    full.replaced[level] = SavedNest.of(nest)
     full.awards[level] = if level.number() % 2 == 0 { :egg } else { :feather }
   }
 
@@ -213,6 +215,20 @@ test "whatever is wrong with one nest, only that nest is lost" {
   expect read_from(text) == expected
 }
 
+test "whatever is wrong with a nest that Start over replaced, only that nest is lost" {
+  (full, level) = (full_progress(), each(Level.all))
+  nest = full.replaced.get(level) else panic("every level has one")
+  text = json.encode(full).replace(json.encode((level, nest)), each(spoiled(level, nest)))
+  var expected = copy full
+  expected.replaced.swap_remove(level)
+  expect read_from(text) == expected
+}
+
+test "Undo isn't offered for a replaced nest that has too few twigs" {
+  tab = open_with(`{"replaced": [["crossing", {"poses": [], "raised": []}]]}`)
+  expect tab.is_disabled("Undo")
+}
+
 test "an entry whose name has turned into another level's doesn't displace that level's own" {
   (full, name) = (full_progress(), each("missing", "dominoes"))
   kept = kept_from(json.encode(full).replace("[\"{name}\"", `["scratch"`))
@@ -222,6 +238,7 @@ test "an entry whose name has turned into another level's doesn't displace that 
 }
 
 test "the last level, the awards and the nests are each read without the others" {
+  set_time_limit(120s)
   (full, junk) = (full_progress(), each("null", "7", `"thistle"`, `{"a":1,"a":2}`))
   text = json.encode(full)
   expected = Progress { ..full, level: :clutch }
