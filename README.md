@@ -69,6 +69,7 @@ A twig's length, bend and pose are in range, a crossing has two different twigs,
   - Euler's formula, and the area inside the mat's rim, for the holes
   - a model that has no outlines, and asks all over the mailbox whether twigs surround an egg, and all round a covered ring whether they surround that
   - holes that are built just wider and just narrower than the egg.
+- **The marks on ends,** against cases worked by hand, and on random nests against creeping on from each end in tiny steps.
 - **The puzzles:** each starts unsolved, and has an answer that earns its feather.
 - **The lift that's shown.** After every event in every page test, two tested claims in lifting.stet check that its result and award are those of the nest and level as they are now, and that its twigs fall in order, before the egg is tried.
 - **Runs of keys.** A tested claim in game.stet checks, after the same events, that a run ends when its twig is let go.
@@ -83,7 +84,7 @@ It's all in site/src, with each file's tests and styles beside it.
 
 | Part | Files |
 |-|-|
-| Geometry | vector, arc, twig, crossing, outline, mesh |
+| Geometry | vector, arc, twig, crossing, outline, mesh, short_ends |
 | Rules | holding, nest, pieces, egg, trial, gesture |
 | Puzzles | level, layouts, award, hint, words |
 | State | game, lifting, progress, keys, camera, sound |

@@ -38,6 +38,20 @@
   stroke-linejoin: round;
 }
 
+/* Its rim is white inside and dark outside, so that one or the other shows on any bark. */
+.short-end {
+  fill: #e5173f;
+  stroke: #1a0d0d;
+  stroke-width: 4.5;
+  stroke-linejoin: round;
+  pointer-events: none;
+}
+
+.short-end .fill {
+  stroke: white;
+  stroke-width: 1.8;
+}
+
 .tab-stop {
   fill: none;
   outline: none;

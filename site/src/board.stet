@@ -8,6 +8,7 @@ import ./lifted_view { LiftedNest }
 import ./lifting
 import ./paths
 import ./scenery { Mailbox, NoteOnTheDoor }
+import ./short_ends { End, short_ends }
 import ./trial { Trial }
 import ./twig { Twig }
 import ./twig_view { WovenTwigs }
@@ -76,6 +77,7 @@ view NestOnFloor(hovered: Target?) {
     <path class="glow" d={paths.center_line(game.nest.twigs[id].arc())}/>
   }
   <WovenTwigs nest={game.nest} shown={game.nest.twigs} grips={game.grips}/>
+  for end in short_ends(game.nest.twigs) key (end.twig.id, end.side) { <ShortEnd end={end}/> }
   for twig in game.nest.twigs { <TabStop twig={twig}/> }
   if game.shows_hint and hint.crossing_to_flip(game.level, game.nest) is some(found) {
     <g transform={paths.translate(found.point)}><circle class="beacon" r="22"/></g>
@@ -101,6 +103,16 @@ fn cursor(hovered: Target?) -> Literal {
     some(:end(_)) => "grab"
     none => "default"
   }
+}
+
+// An arrowhead on the end points the way that it has to go to make a crossing.
+view ShortEnd(end: End) {
+  live line = end.twig.arc()
+
+  <g class="short-end" transform={paths.onto(@line, F64(end.side) * @line.half_length)}>
+    <path d="M -7 -7 L 7 0 L -7 7 Z" transform="scale({end.side} 1)"/>
+    <path class="fill" d="M -7 -7 L 7 0 L -7 7 Z" transform="scale({end.side} 1)"/>
+  </g>
 }
 
 // This lets the keyboard choose a twig. The pointer passes through it.

@@ -1,7 +1,9 @@
 import test_tabs { BrowserTab, css }
+import ./layouts { starting_nest }
 import ./player {
   board, click_at, drag, grips_drawn, has_tip_at, mend_first_nest, open_level, press_at, shape_of,
 }
+import ./twig { Pose }
 
 with test_tabs
 
@@ -98,4 +100,43 @@ test "a click on the bare floor puts the handles away" {
   expect tab.count(css(".handle")) == 2
   click_at(tab, 0.0, 0.0)
   expect tab.count(css(".handle")) == 0
+}
+
+// Twig 6's left end is near (-68, 0), which is 3 units short of twig 1.
+fn open_with_a_short_end() -> BrowserTab {
+  var nest = starting_nest(:missing)
+  nest.move(5, Pose { x: 141, y: 66, heading: 25 })
+  player.open_nest(:missing, nest)
+}
+
+fn has_one_mark_at(tab: BrowserTab, x: F64, y: F64) -> Bool {
+  if tab.count(css(".short-end")) != 1 { return false }
+  (mark, ring) = (tab.bounding_box(css(".short-end")), tab.bounding_box(css(".ring")))
+  scale = ring.width / 124.0
+  ((mark.x + mark.width / 2.0 - ring.x) / scale - 62.0).is_near(x, 3.0)
+    and ((mark.y + mark.height / 2.0 - ring.y) / scale - 62.0).is_near(y, 3.0)
+}
+
+test "an end that falls short has a mark, which follows a drag and is hidden during a lift" {
+  tab = open_with_a_short_end()
+  expect has_one_mark_at(tab, -68.0, 0.0)
+  press_at(tab, 141.0, 66.0)
+  tab.point_at(board(), 152.0, 71.0)
+  expect tab.count(css(".short-end")) == 0
+  tab.point_at(board(), 136.0, 63.0)
+  expect tab.count(css(".short-end")) == 0
+  tab.point_at(board(), 131.0, 91.0)
+  expect has_one_mark_at(tab, -78.0, 25.0)
+  tab.pointer_up()
+
+  tab.click("Lift the nest")
+  expect tab.count(css(".short-end")) == 0
+  tab.click("Put it back")
+  expect has_one_mark_at(tab, -78.0, 25.0)
+}
+
+test "a click on a mark only chooses the twig under it" {
+  tab = open_with_a_short_end()
+  click_at(tab, -66.0, 0.0)
+  expect tab.is_visible("Twig 6 is loose") and tab.is_disabled("Undo")
 }

@@ -19,6 +19,10 @@ pub view Help() {
         "Drag a twig by its middle to slide it, or by an end to turn it. It lands on top of whatever it meets. Click a crossing to swap over for under."
       </p>
       <p>
+        <strong>"Reach across. "</strong>
+        "Twigs only cross where their center lines do. A small red arrowhead marks an end that falls just short of a crossing, so slide it a little further."
+      </p>
+      <p>
         <strong>"Lift. "</strong>
         "A twig is held if any three crossings along it go over, under, over, or the reverse. Only crossings with held twigs count, so one loose twig can free the rest."
       </p>
