@@ -103,8 +103,11 @@ h1 em {
   stroke-linecap: round;
 }
 
-.grip-loose,
 .grip-spare {
+  --bark: #a79fd6;
+}
+
+.grip-loose {
   --bark: #eee9dc;
 }
 

@@ -16,10 +16,45 @@ test "another level has its own twigs and ring" {
   expect tab.attribute(css(".ring"), "r") == "90"
 }
 
+fn tally(tab: BrowserTab) -> List<Text> { tab.texts(css(".tally strong")) }
+
+test "each level's tally adds up to its twigs" {
+  tab = open_tab("/")
+  for level in Level.all {
+    player.go_to_level(tab, level.number())
+    expect tally(tab).sum(line => line.cut(' ').0.to_int() else panic("it starts with a number"))
+      == level.twigs
+  }
+
+  expect tally(tab) == ["0 held", "0 slipping", "0 loose", "14 spare"]
+}
+
+test "a spare twig has its own line in the tally, and is loose once it's off the door" {
+  tab = open_level(2)
+  expect tally(tab) == ["0 held", "2 slipping", "3 loose", "1 spare"]
+  expect tab.count(css("#board .grip-spare[data-twig='5']")) == 1
+  drag(tab, (466.0, 0.0), (-200.0, 0.0))
+  expect tally(tab) == ["0 held", "2 slipping", "4 loose", "0 spare"]
+  expect tab.count(css("#board .grip-loose[data-twig='5']")) == 1
+}
+
+const styles: [u8] = embed "../style.css"
+
+// A page test can't read the color that a shape is painted, so this reads the style sheet.
+test "each grip has a color of its own" {
+  colors = ["held", "slipping", "loose", "spare"].map(grip => {
+    (_, rule) = styles.cut_bytes(".grip-{grip} \{\n  --bark: ")
+    (rule else panic("{grip} twigs have no rule of their own"))[..7].utf8_lossy()
+  })
+
+  expect Set.of(colors).size == 4
+}
+
 test "the rules open and close, and keys don't reach the nest behind them" {
   tab = open_tab("/")
   tab.click("How to play")
   expect tab.has_text(css("dialog"), "Turn left")
+  for topic in ["one piece", "arrowhead", "is spare"] { expect tab.has_text(css("dialog"), topic) }
   tab.press("l")
   tab.press("escape")
   expect tab.count(css("dialog")) == 0 and tab.is_visible("Lift the nest")
@@ -52,7 +87,7 @@ fn build_a_basket(tab: BrowserTab) {
 test "three twigs each way will do, as the third level says" {
   tab = open_level(3)
   build_a_basket(tab)
-  expect tab.texts(css(".tally strong")) == ["6 held", "0 slipping", "0 loose"]
+  expect tab.texts(css(".tally strong")) == ["6 held", "0 slipping", "0 loose", "1 spare"]
   lift(tab)
   expect report(tab)[0] == "It holds!" and tab.count(css(".moss")) == 4
   expect tab.is_visible("6 used so far") and tab.is_visible("For a feather, use only 5 twigs.")

@@ -34,6 +34,10 @@ pub view Help() {
         <strong>"Mind the egg. "</strong>
         "The twigs that are left have to enclose the dotted ring, and leave no hole anywhere that an egg could slip through. A long, thin hole is fine."
       </p>
+      <p>
+        <strong>"Spare twigs. "</strong>
+        "A lilac twig is spare: it lies on the door and crosses nothing. It stays behind in a lift, and doesn't count as used."
+      </p>
       <h3>"Keys"</h3>
       <p>"Tab chooses a twig, and Enter goes to its crossings. Hold Shift for smaller steps."</p>
       <shortcuts.Sheet commands={listed_keys}/>

@@ -1,6 +1,6 @@
 .panel {
   display: grid;
-  gap: 1rem;
+  gap: 0.75rem;
   margin-top: 3.6rem;
   padding: 1.25rem;
   border: 1px solid var(--rule);
@@ -47,7 +47,7 @@ h2 {
 
 .tally {
   display: grid;
-  gap: 0.55rem;
+  gap: 0.35rem;
   margin: 0;
   padding: 0;
 }

@@ -34,6 +34,7 @@ pub view Panel() {
       <Tally grip={:held} meaning="Over, under, over, on held twigs."/>
       <Tally grip={:slipping} meaning="Relies on a twig that will fall."/>
       <Tally grip={:loose} meaning="No three crossings alternate."/>
+      <Tally grip={:spare} meaning="On the door, crossing nothing."/>
     </ul>
     <SideView/>
   </aside>
