@@ -50,7 +50,7 @@ These hold for every nest. They take the geometry's word for whether and where t
 - **Survivors.** Every survivor is held by survivors, and no twig falls that belongs to any group that holds itself together. Any order of checking leaves the same twigs (holding.stet).
 - **Falls.** Each twig survives, falls once or is spare, and only one of those. As it falls, the twigs that haven't yet fallen don't hold it. It's spare just when its middle is past the hinge and it crosses nothing (trial.stet).
 - **Grips.** On the floor, a twig is called held just when it would survive, and loose just when it isn't spare and all the twigs together don't hold it (trial.stet).
-- **Pieces.** Every survivor is in a piece, and two are in the same one just when a chain of crossings between survivors joins them. A nest is said to come apart just when it has several, and is told how many (pieces.stet, egg.stet).
+- **Pieces.** Every survivor is in a piece, and two are in the same one just when a chain of crossings between survivors joins them. The verdict is that a nest came apart just when it has several pieces, and it counts them (pieces.stet, egg.stet).
 - **The egg test** is given exactly the survivors. It measures every outline that was found round a hole, wherever it is and however large, apart from slivers with an area of up to 1. A hole is only called wide if a point in it was found to have room for the egg. The egg is safe just when there's a mat, it's all one piece, no hole is called wide, and the ring was measured as covered (trial.stet, mesh.stet, egg.stet). That the search finds such a point when there is one is only tested.
 - **Awards.** A nest earns an award just when its egg is safe, and so only if its survivors are all one piece. It earns a feather just when it's also within the level's limit on flips, moves or twigs (award.stet).
 - **Saving.** The poses and crossings that are taken from a nest to be saved give the same nest back (progress.stet). Saving a puzzle's nest, and the one that Start over replaced, changes no other puzzle's and no award. In a damaged save, every readable award is kept unless its puzzle has a better one, every puzzle with a readable nest gets one, and nothing is made up, whatever the other entries hold. Splitting a save into its entries, and the trip through JSON and the browser's storage, are only tested.

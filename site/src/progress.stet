@@ -109,11 +109,15 @@ fn read_awards(entries: [Text]) -> Map<Level, Award> {
 
 fn read_nests(entries: [Text]) -> Map<Level, SavedNest> {
   claim every entry in entries {
-    if read_nest(entry) is some((level, _)) { result.has(level) }
+    if json.try_decode<(Level, SavedNest)>(entry) is some((level, nest)) {
+      nest.poses.size != level.twigs or result.has(level)
+    }
   }
 
   claim every level, kept in result {
-    any entry in entries { read_nest(entry) == some((level, kept)) }
+    kept.poses.size == level.twigs and any entry in entries {
+      json.try_decode<(Level, SavedNest)>(entry) == some((level, kept))
+    }
   }
 
   Map.of(entries.filter_map(read_nest), found => found)

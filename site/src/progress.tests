@@ -74,6 +74,19 @@ test "however a twig came to be moved, the card names a button that puts it righ
   expect feather_line(tab)[1] == "0 flipped so far"
 }
 
+test "an award that was earned stays when its nest comes apart, here in three pieces" {
+  nest = samples.last_nest([-190, 110, 410].flat_map(x => samples.knot(x)))
+  var saving = Progress { level: :clutch }
+  saving.nests[:clutch] = SavedNest.of(nest)
+  saving.awards[:clutch] = :egg
+  tab = open_with(json.encode(saving))
+  tab.set_frame_rate(10)
+  lift(tab)
+  expect report(tab) == ["The nest came apart", "12 twigs held, but in 3 separate pieces."]
+  tab.reload()
+  expect tab.texts(css(".level-egg.built")) == ["9"]
+}
+
 test "a dropped egg earns nothing" {
   tab = open_level(5)
   lift(tab)
