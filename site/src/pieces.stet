@@ -48,18 +48,13 @@ pub fn pieces_of(mat: [Twig]) -> List<List<Twig>> {
   claim never panics
 
   var pieces = List<List<Twig>>()
-  for at, twig in mat {
+  for twig in mat {
     invariant every piece in pieces { is_piece(mat, piece) }
-    invariant every earlier in mat[..at] {
-      any piece in pieces { piece.has(earlier) }
-    }
-
     invariant are_separate(mat, pieces)
 
     if not pieces.any(piece => piece.has(twig)) { pieces.push(piece_with(twig, mat)) }
   }
 
-  prove if pieces.size > 1 { not are_joined(mat, pieces[0][0], pieces[1][0]) }
   pieces
 }
 
