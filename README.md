@@ -20,6 +20,11 @@ From the spec:
 - The survivors never depend on the order of checking.
 - The egg test uses only the survivors.
 
+These must always hold too:
+
+- A nest earns an award only if its survivors are all one piece.
+- Damage to one saved nest or award never costs the player any other.
+
 Beyond the spec:
 
 - Any three crossings will do, neighbors or not, so over, under, under, over holds.
@@ -40,6 +45,7 @@ Beyond the spec:
 
 - A hole that's wider than the egg by under 0.4% may pass as safe.
 - A browser that's killed may lose its latest saves.
+- If a save has two readable nests under one puzzle's name, nothing says which is its own, and the later one opens.
 
 ## What's proved
 
