@@ -24,6 +24,9 @@ These must always hold too:
 
 - A nest earns an award only if its survivors are all one piece.
 - Damage to one saved nest or award never costs the player any other.
+- Adding, removing or reshaping a twig never changes how the others cross one another: which cross, in what order, or which is on top.
+- A link opens exactly the nest that was copied, so it lifts the same way.
+- A shared nest changes no saved nest or award until the player keeps it.
 
 Beyond the spec:
 
@@ -40,6 +43,23 @@ Beyond the spec:
 - A twig is spare if its middle is on the door and it crosses nothing. Spare twigs have their own color and their own line in the tally, whose numbers add up to the puzzle's twigs.
 - An end is marked if its twig would make a new crossing by running on along its curve for 10 more units, which is one twig's thickness. The mark follows a drag, and is hidden during a lift. It changes no rule, and takes no clicks.
 - A damaged save loses only what can't be read. An unreadable nest opens at its start and keeps its award, and an unreadable award leaves its nest alone. Entries for unknown puzzles are ignored, and an unreadable last puzzle opens nest 1. A save that isn't JSON at all starts afresh.
+
+Your own nest:
+
+- It starts with six spare twigs, of length 440 and bend 30, and a ring of radius 60. A safe nest gets one egg. It has no hint and earns no award, and the puzzles have none of its tools.
+- **Add a twig,** up to 20, copies the chosen twig's shape or else the starting one. The new twig is last, and is chosen. It lands upright on the door, as far to one side of the others as it can, and on top of any that it crosses.
+- **Remove** takes out the chosen twig, and later twigs move down a number. Nothing is chosen after that, or after an Undo, a Redo or a Start over that changes the number of twigs.
+- **Length** (100 to 560) and **Bend** (5 to 200) keep the chosen twig's middle and heading, unless a wall pushes it in. Its crossings go as in a move. **Ring** is from 40 to 250.
+- A drag of one of those three is one step for Undo, and one that returns to its start changes nothing. A run of keys is one step too, and ends when the slider loses the focus.
+- Undo, Redo, Start over, saving, two tabs and damaged saves work as in a puzzle, and cover the twigs' number and shapes, and the ring.
+
+Sharing:
+
+- **Copy link** puts the whole nest after the `#` of the page's address, in under 2,000 characters. If the browser won't copy it, the link is shown.
+- A link opens in the tenth tab as "A shared nest", with the same tools. Nothing about it is saved, and another tab doesn't disturb it. Start over or a reload gives the link's nest again.
+- **Keep as my own** replaces your own nest as Start over does, so Undo brings the old one back, even after a reload. Keeping a nest that's already your own replaces nothing.
+- Keeping it, **Back to my own** and going to a puzzle each take the link out of the address.
+- A link that's cut short, altered, outside the limits above, or has a twig's middle outside the mailbox and its door is refused whole. The page opens as usual, says so, and takes the link out of the address. Anything after a `#` counts as a link.
 
 ## Limits
 
