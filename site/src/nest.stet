@@ -8,8 +8,13 @@ import ./twig { Pose, Twig }
 pub type Nest { pub readonly twigs: List<Twig>, pub readonly raised: Set<Pair> }
   claim every id, twig in @twigs { twig.id == id }
 
-// This numbers the twigs from 0.
+// This numbers the twigs from 0, and gives each a grain of its own.
 pub fn Nest.new(twigs: [Twig], raised: [Pair]) -> Nest {
+  Nest.with_grains(List.filled_by(twigs.size, grain => Twig { ..twigs[grain], grain }), raised)
+}
+
+// The same, for twigs that have their grains already.
+pub fn Nest.with_grains(twigs: [Twig], raised: [Pair]) -> Nest {
   Nest { twigs: List.filled_by(twigs.size, id => Twig { ..twigs[id], id }), raised: Set.of(raised) }
 }
 
@@ -109,4 +114,42 @@ pub fn Nest.move(edit self, twig: Int, pose: Pose) {
   @raised = Set.of(after.filter(pair => {
     if before.has(pair) { @raised.has(pair) } else { pair.first == twig }
   }))
+}
+
+// Takes a twig out, and moves the later ones down a number.
+pub fn Nest.remove(edit self, twig: Int) {
+  require 0 <= twig < @twigs.size
+  claim @twigs.size == (old @twigs).size - 1
+  claim every id, left in @twigs { left == Twig { ..old @twigs[number_before(id, twig)], id } }
+
+  // The others lie exactly where they did, and cross as they did.
+  claim every id, left in @twigs {
+    identical(left.arc(), old @twigs[number_before(id, twig)].arc())
+  }
+
+  claim every pair: Pair {
+    if 0 <= pair.first < @twigs.size and 0 <= pair.second < @twigs.size {
+      @has_crossing(pair) == (old self).has_crossing(pair_before(pair, twig))
+    }
+  }
+
+  claim every pair: Pair {
+    if @has_crossing(pair) {
+      number_before(@top(pair), twig) == (old self).top(pair_before(pair, twig))
+    }
+  }
+
+  var rest = Nest.with_grains(@twigs[..twig] + @twigs[twig + 1..], [])
+  pairs = rest.crossings().map(crossing => crossing.pair)
+  rest.raised = Set.of(pairs.filter(pair => @raised.has(pair_before(pair, twig))))
+  self = rest
+}
+
+// The number that a twig had before another was removed.
+fn number_before(id: Int, removed: Int) -> Int {
+  if id < removed { id } else { id + 1 }
+}
+
+fn pair_before(pair: Pair, removed: Int) -> Pair {
+  Pair { first: number_before(pair.first, removed), second: number_before(pair.second, removed) }
 }

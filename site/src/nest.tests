@@ -1,4 +1,4 @@
-import ./samples { basket }
+import ./samples { basket, weave_among }
 
 // Writes a twig's passes as "o3 u4", for over twig 3 and then under twig 4.
 fn passes(nest: Nest, twig: Int) -> Text {
@@ -40,4 +40,30 @@ test "two bowed twigs have two crossings, which flip separately" {
   expect passes(nest, 0) == "o1 u1"
   nest.flip(Pair { first: 0, second: 1 })
   expect passes(nest, 0) == "o1 o1" and passes(nest, 1) == "u0 u0"
+}
+
+test "the twigs after one that's removed move down a number, and stay woven" {
+  var nest = basket([-50, 0, 50], [-50, 0, 50])
+  nest.remove(1)
+  expect nest.twigs.map(twig => twig.pose.y) == [-50, 50, 0, 0, 0]
+  expect passes(nest, 1) == "o2 u3 o4" and passes(nest, 3) == "o0 o1"
+}
+
+test "three twigs through one point meet in the same order once an earlier twig is removed" {
+  spare = Twig { id: 0, length: 440, bend: 30, pose: Pose { x: 450, y: 0, heading: 90 } }
+  star = [0, 60, 120].map(heading => Twig { ..spare, pose: Pose { x: 0, y: 0, heading } })
+  var nest = samples.woven(List.filled(each(1..18), spare) + star)
+  before = weave_among(nest, nest.twigs[1..])
+  nest.remove(0)
+  expect weave_among(nest, nest.twigs) == before
+}
+
+test "removing any twig from a heap leaves the others woven as they were" (seed: u32) {
+  nest = samples.heap(seed)
+  for gone in nest.twigs {
+    var after = copy nest
+    after.remove(gone.id)
+    expect weave_among(after, after.twigs)
+      == weave_among(nest, nest.twigs.filter(twig => twig != gone))
+  }
 }

@@ -29,7 +29,7 @@ pub fn center_lines(twigs: [Twig]) -> Text { twigs.map(twig => center_line(twig.
 pub fn bark(twig: Twig) -> Text { polygon(edge(twig, 1.0) + edge(twig, -1.0).reversed()) }
 
 fn edge(twig: Twig, side: F64) -> List<Vector> {
-  (line, steps, phase) = (twig.arc(), twig.length / 7, F64(twig.id) * 2.1 + side)
+  (line, steps, phase) = (twig.arc(), twig.length / 7, F64(twig.grain) * 2.1 + side)
   List.filled_by(steps + 1, step => {
     fraction = F64(step) / F64(steps) * 2.0 - 1.0
     along = fraction * line.half_length

@@ -22,7 +22,7 @@ fn SavedNest.of(nest: Nest) -> SavedNest {
 // The twigs' shapes aren't saved, so they come from the level's starting nest.
 fn SavedNest.restored(self, start: Nest) -> Nest? {
   if @poses.size != start.twigs.size { return none }
-  Nest(start.twigs.map(twig => Twig { ..twig, pose: @poses[twig.id] }), @raised)
+  Nest.with_grains(start.twigs.map(twig => Twig { ..twig, pose: @poses[twig.id] }), @raised)
 }
 
 pub proof fn a_nest_is_restored_as_it_was(nest: Nest, start: Nest) {

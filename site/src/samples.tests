@@ -89,3 +89,9 @@ pub fn weave_in(edit nest: Nest) {
     nest.flip(found.pair)
   }
 }
+
+// How some of a nest's twigs meet one another, in order, with each named by its place among them.
+pub fn weave_among(nest: Nest, some_twigs: [Twig]) -> List<List<(Int, Bool)>> {
+  (weave, ids) = (nest.weave(), some_twigs.map(twig => twig.id))
+  ids.map(id => weave[id].filter_map(pass => ids.find(pass.other).map(at => (at, pass.is_over))))
+}

@@ -27,6 +27,7 @@ pub data Twig {
   length: Length,
   bend: Bend,  // It turns through this many degrees from butt to tip.
   pose: Pose,
+  grain: Int = 0,  // This sets its knots and its offset, and stays when its number changes.
 }
 
 pub fn Twig.arc(self) -> Arc {
@@ -39,7 +40,7 @@ pub fn Twig.arc(self) -> Arc {
 // Poses are whole numbers, so a player can easily run three twigs through one point. Shifting each
 // twig by its own invisible amount gives their crossings a definite order.
 fn Twig.offset(self) -> Vector {
-  Vector.at_angle(F64(@id) * 2.4 + 1.0) * (0.01 * (F64(@id) + 2.0).sqrt())
+  Vector.at_angle(F64(@grain) * 2.4 + 1.0) * (0.01 * (F64(@grain) + 2.0).sqrt())
 }
 
 // The twig with its middle as near to `middle` as the walls allow.

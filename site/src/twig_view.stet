@@ -60,8 +60,8 @@ pub view TwigShape(twig: Twig, grip: Grip) {
 
   <g class="twig grip-{grip.name}" data-twig={twig.id}>
     for bud in 0..3 {
-      along = @line.half_length * (0.55 * F64(bud) - 0.7 + 0.08 * F64(twig.id % 5))
-      side = if (bud + twig.id) % 2 == 0 { 1 } else { -1 }
+      along = @line.half_length * (0.55 * F64(bud) - 0.7 + 0.08 * F64(twig.grain % 5))
+      side = if (bud + twig.grain) % 2 == 0 { 1 } else { -1 }
       <path
         class="bark"
         d="M -6 2 Q 0 11 7 10 Q 6 5 3 1 Z"
@@ -75,7 +75,7 @@ pub view TwigShape(twig: Twig, grip: Grip) {
       />
     </g>
     <path class="bark" d={paths.bark(twig)}/>
-    <path class="shine" d={paths.center_line(@line)} stroke-dashoffset={twig.id * 37}/>
-    <path class="flecks" d={paths.center_line(@line)} stroke-dashoffset={twig.id * 23}/>
+    <path class="shine" d={paths.center_line(@line)} stroke-dashoffset={twig.grain * 37}/>
+    <path class="flecks" d={paths.center_line(@line)} stroke-dashoffset={twig.grain * 23}/>
   </g>
 }
