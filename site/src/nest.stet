@@ -1,7 +1,8 @@
 // The twigs in the mailbox, and which is on top wherever two of them cross.
 import ./crossing { Crossing, Pair, crossings_along, find_crossings, names }
 import ./holding { Pass, Weave }
-import ./twig { Pose, Twig }
+import ./twig { Bend, Length, Pose, Twig }
+import ./vector { Vector }
 
 // A crossing's first twig is on top if its pair is in `raised`, and otherwise its second is. So
 // there's no way to write down a crossing that has both on top, or neither.
@@ -108,11 +109,63 @@ pub fn Nest.move(edit self, twig: Int, pose: Pose) {
     }
   }
 
+  @lay(Twig { ..@twigs[twig], pose })
+}
+
+// Gives a twig another shape. Its crossings go as in a move.
+pub fn Nest.reshape(edit self, twig: Int, length: Length, bend: Bend) {
+  require 0 <= twig < @twigs.size
+  claim @twigs == (old @twigs).with_item_at(twig, @twigs[twig])
+  claim @twigs[twig].length == length and @twigs[twig].bend == bend
+  claim @differs_only_at(old self, twig)
+  claim if length == old @twigs[twig].length and bend == old @twigs[twig].bend {
+    identical(self, old self)
+  }
+
+  was = @twigs[twig]
+  if (length, bend) == (was.length, was.bend) { return }
+  @lay(Twig { ..was, length, bend }.slid(Vector {}))
+}
+
+// Lays one more twig, on top of any that it crosses.
+pub fn Nest.add(edit self, twig: Twig) {
+  claim @twigs.size == (old @twigs).size + 1 and @twigs[..@twigs.size - 1] == old @twigs
+  claim @twigs.last() is some(added) and added == Twig { ..twig, id: added.id, grain: added.grain }
+  claim @differs_only_at(old self, @twigs.size - 1)
+
+  var grain = 0
+  while @twigs.any(other => other.grain == grain) { grain += 1 }
+  @lay(Twig { ..twig, id: @twigs.size, grain })
+}
+
+// The other twigs cross just as they did. This one has kept its old crossings, if it still has
+// them, and lies on top at any new ones.
+spec fn Nest.differs_only_at(self, before: Nest, twig: Int) -> Bool {
+  every pair: Pair {
+    (pair.has(twig) or @has_crossing(pair) == before.has_crossing(pair))
+      and if @has_crossing(pair) {
+        @top(pair) == if before.has_crossing(pair) { before.top(pair) } else { twig }
+      }
+  }
+}
+
+// Puts a twig in place of the one that has its number, or else after the last.
+fn Nest.lay(edit self, twig: Twig) {
+  require 0 <= twig.id <= @twigs.size
+  claim @twigs
+    == if twig.id < (old @twigs).size {
+      (old @twigs).with_item_at(twig.id, twig)
+    } else {
+      old @twigs + [twig]
+    }
+
+  claim @differs_only_at(old self, twig.id)
+
   before = Set.of(@crossings().map(crossing => crossing.pair))
-  @twigs[twig].pose = pose
+  if twig.id < @twigs.size { @twigs[twig.id] = twig } else { @twigs.push(twig) }
   after = @crossings().map(crossing => crossing.pair)
   @raised = Set.of(after.filter(pair => {
-    if before.has(pair) { @raised.has(pair) } else { pair.first == twig }
+    if before.has(pair) { @raised.has(pair) } else { pair.first == twig.id }
   }))
 }
 

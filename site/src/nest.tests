@@ -1,5 +1,7 @@
 import ./samples { basket, weave_among }
 
+const starting = Twig { id: 0, length: 440, bend: 30, pose: Pose { x: 0, y: 0, heading: 0 } }
+
 // Writes a twig's passes as "o3 u4", for over twig 3 and then under twig 4.
 fn passes(nest: Nest, twig: Int) -> Text {
   nest.weave()[twig].map(pass => "{if pass.is_over { "o" } else { "u" }}{pass.other}").join(" ")
@@ -50,7 +52,7 @@ test "the twigs after one that's removed move down a number, and stay woven" {
 }
 
 test "three twigs through one point meet in the same order once an earlier twig is removed" {
-  spare = Twig { id: 0, length: 440, bend: 30, pose: Pose { x: 450, y: 0, heading: 90 } }
+  spare = Twig { ..starting, pose: Pose { x: 450, y: 0, heading: 90 } }
   star = [0, 60, 120].map(heading => Twig { ..spare, pose: Pose { x: 0, y: 0, heading } })
   var nest = samples.woven(List.filled(each(1..18), spare) + star)
   before = weave_among(nest, nest.twigs[1..])
@@ -65,5 +67,58 @@ test "removing any twig from a heap leaves the others woven as they were" (seed:
     after.remove(gone.id)
     expect weave_among(after, after.twigs)
       == weave_among(nest, nest.twigs.filter(twig => twig != gone))
+  }
+}
+
+test "a twig that's bent across another lies on top at both crossings" {
+  var nest = Nest([starting, Twig { ..starting, pose: Pose { x: 0, y: -60, heading: 0 } }], [])
+  expect passes(nest, 1) == ""
+  nest.reshape(1, 440, 150)
+  expect passes(nest, 1) == "o0 o0" and nest.twigs[1].pose == Pose { x: 0, y: -60, heading: 0 }
+}
+
+test "a twig that grows into a wall is pushed in" {
+  var nest = Nest([Twig { ..starting, pose: Pose { x: 0, y: 100, heading: 90 } }], [])
+  nest.reshape(0, 560, 30)
+  expect nest.twigs[0].pose == Pose { x: 0, y: 8, heading: 90 }
+}
+
+test "a twig that's shortened keeps the crossing that it still has, and grows back on top" {
+  var nest = basket([-60, 0, 60], [-60, 0, 60])
+  expect passes(nest, 0) == "o3 u4 o5" and passes(nest, 1) == "u3 o4 u5"
+  for twig in [0, 1] { nest.reshape(twig, 100, 5) }
+  expect passes(nest, 0) == "u4" and passes(nest, 1) == "o4"
+  for twig in [0, 1] { nest.reshape(twig, 400, 5) }
+  expect passes(nest, 0) == "o3 u4 o5" and passes(nest, 1) == "o3 o4 o5"
+}
+
+test "a new twig lies on top, even where one that was removed lay underneath" {
+  var nest = basket([-50, 0, 50], [-50, 0, 50])
+  last = nest.twigs[5]
+  nest.remove(5)
+  nest.add(last)
+  expect passes(nest, 5) == "o0 o1 o2"
+}
+
+test "a new twig takes a grain that no other has" {
+  var nest = basket([-50, 0], [-50, 0])
+  nest.remove(1)
+  for _ in 0..2 { nest.add(starting) }
+  expect nest.twigs.map(twig => twig.grain) == [0, 2, 3, 1, 4]
+}
+
+test "adding to a heap, or reshaping any twig of it, leaves the others woven as they were" (
+  seed: u32,
+  length: Length,
+  bend: Bend,
+) {
+  nest = samples.heap(seed)
+  for twig in nest.twigs {
+    others = nest.twigs.filter(other => other != twig)
+    var reshaped = copy nest, larger = copy nest
+    reshaped.reshape(twig.id, length, bend)
+    expect weave_among(reshaped, others) == weave_among(nest, others)
+    larger.add(Twig { ..twig, length, bend })
+    expect weave_among(larger, nest.twigs) == weave_among(nest, nest.twigs)
   }
 }
