@@ -22,6 +22,11 @@ pub Pose is Json
 
 pub fn Pose.middle(self) -> Vector { Vector { x: F64(@x), y: F64(@y) } }
 
+// The open door counts as part of the mailbox.
+pub fn Pose.is_in_the_mailbox(self) -> Bool {
+  back_wall <= @x <= door_edge and -side_wall <= @y <= side_wall
+}
+
 pub data Twig {
   key id: Int,
   length: Length,

@@ -15,7 +15,9 @@ test "a twig stops at the walls" {
 }
 
 test "no part of a twig leaves the mailbox" (length: Length, bend: Bend, to: Pose) {
-  line = Twig { ..sample, length, bend }.placed(to.middle(), to.heading).arc()
+  twig = Twig { ..sample, length, bend }.placed(to.middle(), to.heading)
+  expect twig.pose.is_in_the_mailbox()
+  line = twig.arc()
   for point in line.trace(-line.half_length, line.half_length) {
     expect -300.0 < point.x < 600.0 and point.y.abs() < 290.0
   }
