@@ -80,6 +80,25 @@ h1 em {
   background: #f2c14e;
 }
 
+.own-tab {
+  display: flex;
+  align-items: center;
+  gap: 0.4rem;
+}
+
+.own-tab .level-egg svg {
+  position: static;
+  padding: 0;
+  border-radius: 0;
+  background: none;
+}
+
+@media (max-width: 56rem) {
+  .own-title {
+    display: none;
+  }
+}
+
 .table {
   display: grid;
   grid-template-columns: minmax(0, 1fr) min(22rem, 42%);
@@ -139,6 +158,10 @@ h1 em {
 
   .masthead [role="tab"] {
     padding-inline: 0.1rem;
+  }
+
+  .level-egg {
+    width: min(1.8rem, 8vw);
   }
 
   .table {

@@ -7,6 +7,7 @@ import ./game
 import ./keys
 import ./level { Level }
 import ./panel { Panel }
+import ./place { places }
 import ./progress
 import ./toolbar { Toolbar }
 
@@ -18,7 +19,7 @@ view Page() {
     </header>
     <tabs.Panel id="levels" class="table">
       <div class="stage">
-        <Board key={game.level}/>
+        <Board key={game.place.level()}/>
         <Toolbar/>
       </div>
       <Panel/>
@@ -31,12 +32,16 @@ view LevelTabs() {
   <tabs.Tabs
     id="levels"
     aria-label="Nests"
-    items={Level.all}
-    selected={game.level}
+    items={places}
+    selected={game.place}
     on.select={game.open(value)}
   >
-    view label(level) {
-      <LevelEgg level={level}/>
+    view label(place) {
+      if place is :puzzle(level) {
+        <LevelEgg level={level}/>
+      } else {
+        <OwnEgg title={place.title()}/>
+      }
     }
   </tabs.Tabs>
 }
@@ -58,5 +63,13 @@ view LevelEgg(level: Level) {
   >
     "{level.number()}"
     if @best == :feather { <Icon name={icons.feather}/> }
+  </span>
+}
+
+// A narrow screen has room for just the egg.
+view OwnEgg(title: Str) {
+  <span class="own-tab" role="img" aria-label={title} data-tip={title}>
+    <span class="level-egg"><Icon name={icons.pencil}/></span>
+    <span class="own-title">{title}</span>
   </span>
 }

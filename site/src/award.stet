@@ -31,7 +31,7 @@ pub fn award_for(level: Level, nest: Nest, verdict: Verdict) -> Award {
 }
 
 pub proof fn only_a_whole_nest_earns_an_award(level: Level, nest: Nest) {
-  claim if Trial.of(nest, level.ring) returns trial {
+  claim if Trial.of(nest, F64(level.ring)) returns trial {
     award_for(level, nest, trial.egg_test.verdict) == :nothing
       or is_one_piece(nest.twigs.filter(twig => trial.kept.has(twig.id)))
   }

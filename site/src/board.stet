@@ -45,7 +45,7 @@ pub view Board() {
       <g class="mailbox" class.far={lifting.scene is not none}>
         <Mailbox/>
         // A level that's all about flips has no spare twigs to put there.
-        if game.level.challenge is :flips(_) { <NoteOnTheDoor/> }
+        if game.place is :puzzle(level) and level.challenge is :flips(_) { <NoteOnTheDoor/> }
       </g>
       if lifting.scene is some(scene) {
         <LiftedNest scene={scene}/>
@@ -67,11 +67,11 @@ fn press(event: PointerEvent) {
 
 view NestOnFloor(hovered: Target?) {
   if game.shows_holes {
-    <Holes found={Trial.of(game.nest, game.level.ring).egg_test} ring={game.level.ring}/>
+    <Holes found={Trial.of(game.nest, F64(game.ring)).egg_test} ring={F64(game.ring)}/>
   }
-  <circle class="ring" r={game.level.ring}/>
-  if game.shows_hint {
-    <path class="chalk" d={paths.center_lines(hint.twigs_to_lay(game.level))}/>
+  <circle class="ring" r={game.ring}/>
+  if game.shows_hint and game.place is :puzzle(level) {
+    <path class="chalk" d={paths.center_lines(hint.twigs_to_lay(level))}/>
   }
   if game.chosen is some(id) {
     <path class="glow" d={paths.center_line(game.nest.twigs[id].arc())}/>
@@ -79,7 +79,9 @@ view NestOnFloor(hovered: Target?) {
   <WovenTwigs nest={game.nest} shown={game.nest.twigs} grips={game.grips}/>
   for end in short_ends(game.nest.twigs) key (end.twig.id, end.side) { <ShortEnd end={end}/> }
   for twig in game.nest.twigs { <TabStop twig={twig}/> }
-  if game.shows_hint and hint.crossing_to_flip(game.level, game.nest) is some(found) {
+  if game.shows_hint
+      and game.place is :puzzle(level)
+      and hint.crossing_to_flip(level, game.nest) is some(found) {
     <g transform={paths.translate(found.point)}><circle class="beacon" r="22"/></g>
   }
   for found in game.nest.crossings() {

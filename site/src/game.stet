@@ -1,17 +1,16 @@
-// The level that's being played, its nest, and what the player is doing to it.
+// Where the player is, the nest that's there, and what they're doing to it.
 import extra/undo { History }
 import ./crossing { Pair }
+import ./design { Design }
 import ./gesture { Gesture, target_at }
-import ./layouts { starting_nest }
-import ./level { Level }
 import ./lifting
-import ./nest { Nest }
+import ./place { Place }
 import ./progress { Draft }
 import ./sound
 import ./trial
 import ./vector { Vector }
 
-pub var level = progress.last_level()
+pub var place = progress.last_place()
 pub var chosen: Int? = none
 pub var gesture: Gesture? = none
 pub var shows_holes = false
@@ -22,9 +21,9 @@ pub var pointed_out = Set<Pair>()
 
 // A drag doesn't touch this until it's let go, so one that's interrupted leaves no trace. Each
 // function that changes it claims to put down any lift, whose result would be out of date.
-var draft = progress.draft_of(@level)
+var draft = progress.draft_of(@place)
 var history = history_behind(@draft)
-live settled = @draft.nest
+live settled = @draft.design.nest
 
 // If the latest change was a key's nudge, this is its twig. A run of those is undone as one.
 var nudged: Int? = none
@@ -33,22 +32,23 @@ var nudged: Int? = none
 tested claim if @nudged is some(twig) { @chosen == twig }
 
 pub live nest = @gesture?.applied_to(@settled) else @settled
+pub live ring = @draft.design.ring
 pub live grips = trial.grips(@nest)
 pub live can_undo = @history.can_undo()
 pub live can_redo = @history.can_redo()
-pub live is_untouched = @settled == starting_nest(@level)
+pub live is_untouched = @draft.design == @place.start()
 
-pub fn open(next: Level) {
-  if next == @level { return }
-  @level = next
+pub fn open(next: Place) {
+  if next == @place { return }
+  @place = next
   @shows_hint = is_first_lesson()
-  progress.save_level(next)
+  progress.save_place(next)
   load()
 }
 
 // Another tab has saved something, which may be a change to this nest.
 pub fn catch_up() {
-  if progress.draft_of(@level) != @draft { load() }
+  if progress.draft_of(@place) != @draft { load() }
 }
 
 fn load() {
@@ -56,14 +56,14 @@ fn load() {
 
   interrupt()
   stop_working()
-  @draft = progress.draft_of(@level)
+  @draft = progress.draft_of(@place)
   @history = history_behind(@draft)
 }
 
 // Start over is the only step that outlasts a change of level or a reload.
 fn history_behind(loaded: Draft) -> History<Draft> {
   var steps = History<Draft>.new()
-  if loaded.replaced is some(earlier) { steps.record(Draft { nest: earlier }) }
+  if loaded.replaced is some(earlier) { steps.record(Draft { design: earlier }) }
   steps
 }
 
@@ -73,7 +73,7 @@ pub fn show_hint(is_on: Bool) { @shows_hint = is_on }
 
 // A newcomer is shown where to click.
 fn is_first_lesson() -> Bool {
-  @level == :crossing and progress.best_award(@level) == :nothing
+  @place == :puzzle(:crossing) and progress.best_award(:crossing) == :nothing
 }
 
 pub fn point_out(pair: Pair) { @pointed_out.add(pair) }
@@ -81,7 +81,7 @@ pub fn point_out(pair: Pair) { @pointed_out.add(pair) }
 pub fn stop_pointing_out(pair: Pair) { @pointed_out.swap_remove(pair) }
 
 pub fn flip(pair: Pair) {
-  change(it => it.flip(pair))
+  change(it => it.nest.flip(pair))
   sound.twang()
 }
 
@@ -94,13 +94,13 @@ pub fn nudge(by: Vector, degrees: Int) {
   twig = @chosen else return
   pose = @settled.twigs[twig].slid(by).turned(degrees).pose
   if pose == @settled.twigs[twig].pose { return }
-  change(it => it.move(twig, pose), is_new_step: @nudged != twig)
+  change(it => it.nest.move(twig, pose), is_new_step: @nudged != twig)
   @nudged = twig
 }
 
 pub fn start_over() {
-  start = starting_nest(@level)
-  change(it => it = start, replaced: copy @settled)
+  start = @place.start()
+  change(it => it = start, replaced: copy @draft.design)
 }
 
 pub fn undo() {
@@ -141,7 +141,7 @@ pub fn release(pointer: Int) {
   if ended.pointer != pointer { return }
   let_go()
   if ended.dragged_to is not none {
-    change(it => it = ended.applied_to(it))
+    change(it => it.nest = ended.applied_to(it.nest))
     sound.clatter(ended.twig)
   } else if ended.target is :crossing(found) {
     flip(found.pair)
@@ -159,19 +159,19 @@ pub fn stop_working() {
   choose(none)
 }
 
-fn change(make_change: fn(edit Nest), is_new_step: Bool = true, take replaced: Nest? = none) {
+fn change(make_change: fn(edit Design), is_new_step: Bool = true, take replaced: Design? = none) {
   claim lifting.put_down called
 
   interrupt()
-  var next = Draft { nest: @settled, replaced }
-  make_change(edit next.nest)
-  if next.nest == @settled { return }
+  var next = Draft { design: @draft.design, replaced }
+  make_change(edit next.design)
+  if next.design == @draft.design { return }
   if is_new_step { @history.record(@draft) }
   @draft = next
   save()
 }
 
-fn save() { progress.save_draft(@level, @draft) }
+fn save() { progress.save_draft(@place, @draft) }
 
 // Ends any lift, drag or run of nudges, since the nest is about to change under it.
 fn interrupt() {

@@ -8,7 +8,7 @@ test "following the hints earns the feather, even after a wrong flip" {
   var nest = starting_nest(level)
   nest.flip(nest.crossings()[0].pair)
   while crossing_to_flip(level, nest) is some(found) { nest.flip(found.pair) }
-  expect award_for(level, nest, Trial.of(nest, level.ring).egg_test.verdict) == :feather
+  expect award_for(level, nest, Trial.of(nest, F64(level.ring)).egg_test.verdict) == :feather
 }
 
 test "only the first level gives its hint unasked" with test_tabs {

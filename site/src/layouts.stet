@@ -67,7 +67,7 @@ fn laid_by_the_wren(level: Level) -> List<Laid> {
 pub fn starting_nest(level: Level) -> Nest {
   laid = laid_by_the_wren(level)
   twigs = laid.map(((x, y, heading, _)) => cut_twig(level, Pose { x, y, heading }))
-    + on_the_door(level, level.twigs - laid.size)
+    + on_the_door(cut_twig(level, upright), level.twigs - laid.size)
 
   var nest = Nest(twigs, [])
   crossings = nest.crossings()
@@ -84,13 +84,19 @@ pub fn cut_twig(level: Level, pose: Pose) -> Twig {
   Twig { id: 0, length: level.length, bend: level.bend, pose }
 }
 
+const upright = Pose { x: 0, y: 0, heading: 90 }
+
+pub const starting_twig = Twig { id: 0, length: 440, bend: 30, pose: upright }
+
+pub fn own_starting_nest() -> Nest { Nest(on_the_door(starting_twig, 6), []) }
+
 // Spare twigs lie side by side, like spoons, in the middle of the door.
-fn on_the_door(level: Level, count: Int) -> List<Twig> {
-  (corner, _) = cut_twig(level, Pose { x: 0, y: 0, heading: 90 }).bounds()
+fn on_the_door(shape: Twig, count: Int) -> List<Twig> {
+  (corner, _) = Twig { ..shape, pose: upright }.bounds()
   depth = (-corner.x).to_int_clamped()
   spacing = min(32, (door_edge - hinge - depth) / max(count, 1))
   first = (hinge + door_edge + depth - spacing * (count - 1)) / 2
-  List.filled_by(count, at => cut_twig(level, Pose { x: first + spacing * at, y: 0, heading: 90 }))
+  List.filled_by(count, at => Twig { ..shape, pose: Pose { ..upright, x: first + spacing * at } })
 }
 
 // Where to lay twigs from the door.

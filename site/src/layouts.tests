@@ -10,7 +10,7 @@ test "each level starts as it's written, with its other twigs spare, and isn't y
   }
 
   expect spare_twigs(nest).size == level.twigs - laid.size
-  expect Trial.of(nest, level.ring).egg_test.verdict != :safe
+  expect Trial.of(nest, F64(level.ring)).egg_test.verdict != :safe
 }
 
 test "each level's answer earns its feather" {
@@ -23,12 +23,12 @@ test "each level's answer earns its feather" {
   }
 
   if answer_flips(level).is_empty() { weave_in(edit nest) }
-  expect award_for(level, nest, Trial.of(nest, level.ring).egg_test.verdict) == :feather
+  expect award_for(level, nest, Trial.of(nest, F64(level.ring)).egg_test.verdict) == :feather
 }
 
 test "the second level forgives a twig that's only roughly in place" {
   var nest = starting_nest(:missing)
   nest.move(5, Pose { x: each(-40, 40), y: each(-40, 40), heading: each(0, 50, 205) })
   nest.flip(crossings_along(nest.crossings(), 5).filter(found => found.pair.has(1))[0].pair)
-  expect Trial.of(nest, Level.missing.ring).egg_test.verdict == :safe
+  expect Trial.of(nest, F64(Level.missing.ring)).egg_test.verdict == :safe
 }

@@ -1,5 +1,6 @@
 // The puzzles, in the order that they're played.
 import json { Json }
+import ./design { Ring }
 import ./twig { Bend, Length }
 
 // What a nest has to stay within to earn a feather.
@@ -12,17 +13,17 @@ pub fn Challenge.limit(self) -> Int {
 }
 
 // A level's twigs all have one length and one bend. `ring` is the radius that its mat has to cover.
-pub table Level | title: Str | twigs: Int | length: Length | bend: Bend | ring: F64 | eggs: Int
+pub table Level | title: Str | twigs: Int | length: Length | bend: Bend | ring: Ring | eggs: Int
     | challenge: Challenge {
-  crossing | "One wrong crossing"    | 6  | 440 | 30  | 105.0 | 1 | :flips(1)
-  missing  | "The missing twig"      | 6  | 440 | 30  | 62.0  | 1 | :moves(1)
-  scratch  | "From scratch"          | 7  | 440 | 20  | 70.0  | 1 | :twigs(5)
-  dominoes | "Dominoes"              | 9  | 480 | 45  | 165.0 | 3 | :flips(1)
-  wreath   | "All rim and no middle" | 12 | 480 | 45  | 90.0  | 3 | :moves(2)
-  willow   | "Green willow"          | 6  | 460 | 170 | 100.0 | 2 | :twigs(4)
-  gale     | "After the gale"        | 12 | 500 | 60  | 195.0 | 5 | :flips(3)
-  kindling | "Kindling"              | 12 | 240 | 20  | 100.0 | 2 | :twigs(8)
-  clutch   | "A full clutch"         | 14 | 500 | 60  | 190.0 | 6 | :twigs(10)
+  crossing | "One wrong crossing"    | 6  | 440 | 30  | 105 | 1 | :flips(1)
+  missing  | "The missing twig"      | 6  | 440 | 30  | 62  | 1 | :moves(1)
+  scratch  | "From scratch"          | 7  | 440 | 20  | 70  | 1 | :twigs(5)
+  dominoes | "Dominoes"              | 9  | 480 | 45  | 165 | 3 | :flips(1)
+  wreath   | "All rim and no middle" | 12 | 480 | 45  | 90  | 3 | :moves(2)
+  willow   | "Green willow"          | 6  | 460 | 170 | 100 | 2 | :twigs(4)
+  gale     | "After the gale"        | 12 | 500 | 60  | 195 | 5 | :flips(3)
+  kindling | "Kindling"              | 12 | 240 | 20  | 100 | 2 | :twigs(8)
+  clutch   | "A full clutch"         | 14 | 500 | 60  | 190 | 6 | :twigs(10)
 }
 
 pub Level is Json

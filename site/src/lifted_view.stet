@@ -33,9 +33,9 @@ pub view LiftedNest(scene: Scene) {
   </g>
   <g class="aloft">
     if scene.stage != :shedding and scene.trial.egg_test.verdict.gets_an_egg() {
-      <Holes found={scene.trial.egg_test} ring={game.level.ring}/>
+      <Holes found={scene.trial.egg_test} ring={F64(game.ring)}/>
     }
-    <circle class="ring" r={game.level.ring}/>
+    <circle class="ring" r={game.ring}/>
     <Drifting scene={scene} aloft={@aloft}>
       view part(twigs) {
         <WovenTwigs nest={game.nest} shown={twigs} grips={grips_aloft(game.nest, @aloft)}/>
@@ -43,7 +43,7 @@ pub view LiftedNest(scene: Scene) {
     </Drifting>
     if scene.stage is :laying | :done {
       if scene.trial.egg_test.verdict == :safe {
-        <Clutch count={game.level.eggs}/>
+        <Clutch count={game.place.eggs()}/>
       } else if scene.trial.egg_test.way_down(@aloft) is some(point) {
         <FallingEgg through={point}/>
       }

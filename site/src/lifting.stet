@@ -1,5 +1,6 @@
 // Plays out a lift. Its outcome is worked out at the start, and then shown a little at a time.
 import ./award { Award, award_for }
+import ./egg { Verdict }
 import ./game
 import ./progress
 import ./sound
@@ -9,15 +10,15 @@ pub type Stage = shedding | lining | laying | done
 
 pub data Scene { trial: Trial, award: Award, stage: Stage = :shedding, fallen: List<Int> = [] }
 
-pub fn Scene.is_won(self) -> Bool { @stage == :done and @award != :nothing }
+pub fn Scene.is_won(self) -> Bool { @stage == :done and @trial.egg_test.verdict == :safe }
 
 // This is none while the nest is on the floor.
 pub var scene: Scene? = none
 
-// What's shown is always the lift of the nest as it is now, and what that earns in this level.
+// What's shown is always the lift of the nest as it is now, and what that earns here.
 tested claim if @scene is some(now) {
-  now.trial == Trial.of(game.nest, game.level.ring)
-    and now.award == award_for(game.level, game.nest, now.trial.egg_test.verdict)
+  now.trial == Trial.of(game.nest, F64(game.ring))
+    and now.award == award_here(now.trial.egg_test.verdict)
 }
 
 // Twigs fall in the trial's order, and the egg waits for the last of them.
@@ -30,8 +31,9 @@ pub action lift() {
   skip if running
 
   game.stop_working()
-  outcome = Trial.of(game.nest, game.level.ring)
-  earned = award_for(game.level, game.nest, outcome.egg_test.verdict)
+  outcome = Trial.of(game.nest, F64(game.ring))
+  earned = award_here(outcome.egg_test.verdict)
+  is_safe = outcome.egg_test.verdict == :safe
   @scene = Scene { trial: outcome, award: earned }
   await sleep(1s)
 
@@ -45,16 +47,20 @@ pub action lift() {
     enter(:lining)
     await sleep(1s)
     enter(:laying)
-    progress.save_award(game.level, earned)
-    if earned == :nothing { sound.splat(1.3) }
+    if game.place is :puzzle(level) { progress.save_award(level, earned) }
+    if not is_safe { sound.splat(1.3) }
     await sleep(2s)
 
     // Whoever has just lost an egg will want to see the hole while they mend it.
-    if earned == :nothing { game.show_holes(true) }
+    if not is_safe { game.show_holes(true) }
   }
 
   enter(:done)
-  if earned != :nothing { sound.sing() }
+  if is_safe { sound.sing() }
+}
+
+fn award_here(verdict: Verdict) -> Award {
+  if game.place is :puzzle(level) { award_for(level, game.nest, verdict) } else { :nothing }
 }
 
 fn enter(stage: Stage) {

@@ -18,18 +18,20 @@ pub view Panel() {
       <svg class="perch" class.flown={@is_won} viewBox="0 0 120 104" aria-hidden="true">
         <Wren/>
       </svg>
-      <p class="eyebrow">"Nest {game.level.number()}"</p>
+      <p class="eyebrow">
+        if game.place is :puzzle(level) { "Nest {level.number()}" } else { "Workshop" }
+      </p>
       <div role="status">
         if lifting.scene is some(scene) {
           <Report scene={scene}/>
         } else {
-          <h2>{game.level.title}</h2>
-          <p>{words.briefing(game.level)}</p>
+          <h2>{game.place.title()}</h2>
+          <p>{words.briefing(game.place)}</p>
         }
       </div>
     </div>
     <Actions/>
-    <Feather/>
+    if game.place is :puzzle(level) { <Feather level={level}/> }
     <ul class="tally">
       <Tally grip={:held} meaning="Over, under, over, on held twigs."/>
       <Tally grip={:slipping} meaning="Relies on a twig that will fall."/>
@@ -58,8 +60,8 @@ view Report(scene: Scene) {
     }
     :done => {
       <h2>{words.headline(verdict)}</h2>
-      <p>{words.explanation(verdict, scene.trial.kept.size, game.level)}</p>
-      if scene.is_won() { <Farewell/> }
+      <p>{words.explanation(verdict, scene.trial.kept.size, game.place.eggs())}</p>
+      if scene.is_won() and game.place is :puzzle(_) { <Farewell/> }
     }
   }
 }
@@ -88,7 +90,7 @@ view Actions() {
         "Put it back"
       }
     </button>
-    if @is_won and game.level.next() is some(next) {
+    if @is_won and game.place.next() is some(next) {
       <button class="primary" on.click={game.open(next)}>
         "Next nest" <Icon name={icons.arrow_right}/>
       </button>
@@ -96,15 +98,15 @@ view Actions() {
   </div>
 }
 
-view Feather() {
+view Feather(level: Level) {
   live is_earned = lifting.scene is some(scene) and scene.is_won() and scene.award == :feather
 
   <p class="feather" class.earned={@is_earned}>
     <span><Icon name={icons.feather}/></span>
     <strong>
-      if @is_earned { "You've earned a feather!" } else { {words.dare(game.level.challenge)} }
+      if @is_earned { "You've earned a feather!" } else { {words.dare(level.challenge)} }
     </strong>
-    <small>{words.so_far(game.level.challenge, spent(game.level, game.nest))}</small>
+    <small>{words.so_far(level.challenge, spent(level, game.nest))}</small>
   </p>
 }
 

@@ -1,8 +1,10 @@
 // What a player does and sees, for the page tests. Points are the mailbox floor's own.
 import json
 import test_tabs { BrowserTab, css, open_blank_tab, open_tab, wait }
+import ./design { Design }
 import ./level { Level }
 import ./nest { Nest }
+import ./plan { Plan }
 
 pub fn board() -> Text { css("#board") }
 
@@ -33,6 +35,14 @@ pub fn open_nest(level: Level, nest: Nest) -> BrowserTab {
   tab.set_frame_rate(10)
   tab
 }
+
+pub fn open_own(design: Design) -> BrowserTab {
+  tab = open_with(json.fill(`{"is_at_own": true, "own": ?}`, Plan.of(design)))
+  tab.set_frame_rate(10)
+  tab
+}
+
+pub fn go_to_own(tab: BrowserTab) { tab.click(css("[role=tab]:last-child")) }
 
 pub fn go_to_level(tab: BrowserTab, number: Int) { tab.click(css("[role=tab]", text: "{number}")) }
 
@@ -65,6 +75,8 @@ pub fn flip_needlessly(tab: BrowserTab) {
 pub fn grips_drawn(tab: BrowserTab) -> List<Int> {
   ["held", "slipping", "loose", "spare"].map(grip => tab.count(css("#board .grip-{grip}")))
 }
+
+pub fn ring_drawn(tab: BrowserTab) -> Int? { tab.attribute(css(".ring"), "r")?.to_int() }
 
 // The center line that's drawn for a twig.
 pub fn shape_of(tab: BrowserTab, twig: Int) -> Text {

@@ -3,14 +3,16 @@ import json { Json }
 import storage
 import ./award { Award }
 import ./crossing { Pair }
+import ./design { Design }
 import ./game
-import ./layouts { starting_nest }
 import ./level { Level }
 import ./nest { Nest }
+import ./place { Place }
+import ./plan { Plan }
 import ./twig { Pose, Twig }
 
-// A level's nest. If it came from Start over, this also has the nest that it replaced.
-pub data Draft { nest: Nest, replaced: Nest? = none }
+// A place's design. If it came from Start over, this also has the design that it replaced.
+pub data Draft { design: Design, replaced: Design? = none }
 
 data SavedNest { poses: List<Pose>, raised: List<Pair> }
 SavedNest is Json
@@ -36,13 +38,16 @@ data Progress {
   awards: Map<Level, Award> = Map(),
   nests: Map<Level, SavedNest> = Map(),
   replaced: Map<Level, SavedNest> = Map(),
+  is_at_own: Bool = false,  // If so, the player has left `level` for their own nest.
+  own: Plan? = none,
+  own_replaced: Plan? = none,
 }
 
 Progress is Json
 
 fn Progress.keep(edit self, level: Level, draft: Draft) {
-  claim @nests.get(level) == SavedNest.of(draft.nest)
-  claim @replaced.get(level) == draft.replaced.map(nest => SavedNest.of(nest))
+  claim @nests.get(level) == SavedNest.of(draft.design.nest)
+  claim @replaced.get(level) == draft.replaced.map(earlier => SavedNest.of(earlier.nest))
   claim every other: Level {
     if other != level {
       @nests.get(other) == (old @nests).get(other)
@@ -50,14 +55,23 @@ fn Progress.keep(edit self, level: Level, draft: Draft) {
     }
   }
 
-  claim identical(@awards, old @awards)
+  claim identical(self, Progress { ..old self, nests: @nests, replaced: @replaced })
 
-  @nests[level] = SavedNest.of(draft.nest)
-  if draft.replaced is some(nest) {
-    @replaced[level] = SavedNest.of(nest)
+  @nests[level] = SavedNest.of(draft.design.nest)
+  if draft.replaced is some(earlier) {
+    @replaced[level] = SavedNest.of(earlier.nest)
   } else {
     @replaced.swap_remove(level)
   }
+}
+
+fn Progress.keep_own(edit self, draft: Draft) {
+  claim @own == Plan.of(draft.design)
+  claim @own_replaced == draft.replaced.map(earlier => Plan.of(earlier))
+  claim identical(self, Progress { ..old self, own: @own, own_replaced: @own_replaced })
+
+  @own = Plan.of(draft.design)
+  @own_replaced = draft.replaced.map(earlier => Plan.of(earlier))
 }
 
 // If the save is damaged, each part and each entry is read by itself, so that none costs another.
@@ -75,6 +89,9 @@ fn read_progress(text: Str) -> Progress? {
     awards: read_awards(entries_of(parts.at("awards"))),
     nests: read_nests(entries_of(parts.at("nests"))),
     replaced: read_nests(entries_of(parts.at("replaced"))),
+    is_at_own: json.try_decode<Bool>(parts.at("is_at_own").json()) else false,
+    own: json.try_decode<Plan>(parts.at("own").json()),
+    own_replaced: json.try_decode<Plan>(parts.at("own_replaced").json()),
   }
 }
 
@@ -135,20 +152,42 @@ live saved = storage.slot(
   on.outside_change: game.catch_up(),
 )
 
-pub fn last_level() -> Level { @saved.value.level }
-pub fn best_award(level: Level) -> Award { @saved.value.awards.get(level) else :nothing }
-
-pub fn draft_of(level: Level) -> Draft {
-  start = starting_nest(level)
-  Draft {
-    nest: @saved.value.nests.get(level)?.restored(start) else start,
-    replaced: @saved.value.replaced.get(level)?.restored(start),
-  }
+pub fn last_place() -> Place {
+  if @saved.value.is_at_own { :own } else { :puzzle(@saved.value.level) }
 }
 
-pub fn save_level(level: Level) { @saved.change(it => it.level = level) }
+pub fn best_award(level: Level) -> Award { @saved.value.awards.get(level) else :nothing }
 
-pub fn save_draft(level: Level, draft: Draft) { @saved.change(it => it.keep(level, draft)) }
+pub fn draft_of(place: Place) -> Draft {
+  start = place.start()
+  (latest, replaced) = match place {
+    :puzzle(level) => (
+      laid_out(start, @saved.value.nests.get(level)),
+      laid_out(start, @saved.value.replaced.get(level)),
+    )
+    :own => (@saved.value.own?.restored(), @saved.value.own_replaced?.restored())
+  }
+
+  Draft { design: latest else start, replaced }
+}
+
+fn laid_out(start: Design, kept: SavedNest?) -> Design? {
+  Design { ..start, nest: try kept?.restored(start.nest) }
+}
+
+pub fn save_place(place: Place) {
+  @saved.change(it => {
+    it.is_at_own = place is :own
+    if place is :puzzle(level) { it.level = level }
+  })
+}
+
+pub fn save_draft(place: Place, draft: Draft) {
+  match place {
+    :puzzle(level) => @saved.change(it => it.keep(level, draft))
+    :own => @saved.change(it => it.keep_own(draft))
+  }
+}
 
 pub fn save_award(level: Level, earned: Award) {
   @saved.change(it => it.awards[level] = earned.or_better(it.awards.get(level) else :nothing))

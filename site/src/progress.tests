@@ -1,4 +1,5 @@
 import test_tabs { BrowserTab, css, open_tab, wait }
+import ./layouts { starting_nest }
 import ./player {
   drag, flip_needlessly, go_to_level, grips_drawn, has_tip_at, lift, mend_first_nest, open_level,
   open_with, report,
@@ -99,7 +100,7 @@ test "a sound mat that would cover the first level's ring earns nothing in the l
     lines.map(y => Pose { x: 0, y, heading: 0 }) + lines.map(x => Pose { x, y: 0, heading: 90 })
   nest =
     samples.woven(start.twigs.map(twig => Twig { ..twig, pose: poses.get(twig.id) else twig.pose }))
-  expect Trial.of(nest, Level.crossing.ring).egg_test.verdict == :safe
+  expect Trial.of(nest, F64(Level.crossing.ring)).egg_test.verdict == :safe
 
   var saving = Progress { level: :clutch }
   saving.nests[:clutch] = SavedNest.of(nest)
@@ -165,7 +166,12 @@ test "an unreadable nest and an unknown puzzle cost the player nothing else" {
 
 // Every level has an award, a nest that isn't as it starts, and another that was replaced.
 fn full_progress() -> Progress {
-  var full = Progress { level: :willow }
+  var full = Progress {
+    level: :willow,
+    own: Plan.of(samples.own_basket(ring: 70)),
+    own_replaced: Plan.of(samples.own_basket(ring: 80)),
+  }
+
   for level in Level.all {
     var nest = starting_nest(level)
     nest.move(0, Pose { x: level.number(), y: 20, heading: 40 })
@@ -272,4 +278,55 @@ test "the game goes on when nothing can be saved" {
   mend_first_nest(tab)
   lift(tab)
   expect report(tab)[0] == "It holds!"
+}
+
+test "a save from before there were nests of one's own opens with nothing lost" {
+  tab = open_with(
+    `{"level":"missing","awards":[["crossing","feather"]],"nests":[["missing",{"poses":[{"x":-58,"y":-27,"heading":115},{"x":0,"y":0,"heading":115},{"x":58,"y":27,"heading":115},{"x":46,"y":-100,"heading":25},{"x":-46,"y":100,"heading":25},{"x":0,"y":0,"heading":25}],"raised":[]}]],"replaced":[]}`
+  )
+  expect report(tab)[0] == "The missing twig" and feather_line(tab)[1] == "1 moved so far"
+  player.go_to_own(tab)
+  tab.press_in("Twig 1, spare", "up")
+  tab.reload()
+  go_to_level(tab, 2)
+  expect feather_line(tab)[1] == "1 moved so far"
+  expect first_egg(tab) == "One wrong crossing, built with a feather"
+}
+
+test "whatever is wrong with the player's own nest or the one that it replaced, only that is lost" {
+  (full, is_replaced) = (full_progress(), each(false, true))
+  written = json.encode(if is_replaced { full.own_replaced } else { full.own })
+  slips = [
+    "null",
+    "7",
+    "[]",
+    `{"a":1,"a":2}`,
+    written.replace(`"length":440`, `"length":561`),
+    written.replace(`"x":60`, `"x":601`),
+    written.replace(`"ring":`, `"ring":9`),
+    written.replace(`"bend":30,`, ""),
+  ]
+
+  text = json.encode(full).replace(written, each(slips))
+  expect read_from(text)
+    == if is_replaced {
+      Progress { ..full, own_replaced: none }
+    } else {
+      Progress { ..full, own: none }
+    }
+}
+
+test "damage to a puzzle doesn't lose the player's place at their own nest, nor the reverse" {
+  full = Progress { ..full_progress(), is_at_own: true }
+  text = json.encode(full)
+  expect read_from(text.replace(json.encode(full.nests), "7")) == Progress { ..full, nests: Map() }
+  expect read_from(text.replace(`"is_at_own":true`, `"is_at_own":7`))
+    == Progress { ..full, is_at_own: false }
+}
+
+test "an own nest that can't be read opens at its start" {
+  (from, to) = each((`"grain":1`, `"grain":0`), (`"bend":30`, `"bend":4`))
+  tab = open_with(json.encode(Progress { ..full_progress(), is_at_own: true }).replace(from, to))
+  expect report(tab)[0] == "Your own nest" and grips_drawn(tab) == [0, 0, 0, 6]
+  expect player.ring_drawn(tab) == 60 and tab.count(css(".level-egg.built")) == 9
 }

@@ -1,7 +1,8 @@
 // Nests for the other tests to use.
 import random
 import ./crossing { Pair, crossings_along }
-import ./layouts { starting_nest }
+import ./design { Design, Ring }
+import ./layouts { starting_nest, starting_twig }
 import ./nest { Nest }
 import ./trial { grips }
 import ./twig { Length, Pose, Twig }
@@ -19,6 +20,17 @@ pub fn down(x: Int, y: Int = 0, length: Length = 400) -> Twig {
 // Rows and then columns, which go over and under one another in turn.
 pub fn basket(rows: [Int], columns: [Int]) -> Nest {
   woven(rows.map(y => across(y)) + columns.map(x => down(x)))
+}
+
+// Twigs of the shape that a player's own nest starts with, at each x, y and heading.
+pub fn starting_twigs(poses: [(Int, Int, Int)]) -> List<Twig> {
+  poses.map(((x, y, heading)) => Twig { ..starting_twig, pose: Pose { x, y, heading } })
+}
+
+// Twigs 1 and 3 go over twigs 4 and 6 and under twig 5, and twig 2 does the reverse.
+pub fn own_basket(ring: Ring = 60) -> Design {
+  poses = [(-60, 0, 90), (0, 0, 90), (60, 0, 90), (0, -60, 0), (0, 0, 0), (0, 60, 0)]
+  Design { nest: woven(starting_twigs(poses)), ring }
 }
 
 // The lower-numbered twig is on top wherever the two numbers add up to an odd one.

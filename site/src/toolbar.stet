@@ -17,7 +17,9 @@ pub view Toolbar() {
       </button>
     </div>
     <Switch label="Show holes" is_on={game.shows_holes} on.switch={game.show_holes(value)}/>
-    <Switch label="Hint" is_on={game.shows_hint} on.switch={game.show_hint(value)}/>
+    if game.place is :puzzle(_) {
+      <Switch label="Hint" is_on={game.shows_hint} on.switch={game.show_hint(value)}/>
+    }
     <Switch label="Sound" is_on={sound.is_on} on.switch={sound.switch(value)}/>
     <Help/>
   </div>

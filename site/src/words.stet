@@ -1,8 +1,16 @@
 // What the page says about each level and each lift.
 import ./egg { Verdict }
 import ./level { Challenge, Level }
+import ./place { Place }
 
-pub table briefing(level: Level) -> Str {
+pub fn briefing(place: Place) -> Str {
+  match place {
+    :puzzle(level) => story(level)
+    :own => "No puzzle here. Cut and bend as many as twenty twigs, set the ring, and weave whatever you like."
+  }
+}
+
+table story(level: Level) -> Str {
   :crossing => "The wren's nest falls apart for want of one crossing. Click where the two white twigs cross, to swap over for under. Then lift it."
   :missing  => "One more twig would lock these five. Drag it in from the door, turn it by either end, and weave it over and under."
   :scratch  => "A bare floor. Weave a mat that covers the dotted ring, with no hole as wide as an egg. Three twigs each way will do."
@@ -24,14 +32,14 @@ pub fn headline(verdict: Verdict) -> Str {
   }
 }
 
-pub fn explanation(verdict: Verdict, kept: Int, level: Level) -> Text {
+pub fn explanation(verdict: Verdict, kept: Int, eggs: Int) -> Text {
   match verdict {
     :no_mat => "A twig has to go over, under, over, or the reverse, on twigs that are held too."
     :in_pieces(count) => "{kept} twigs held, but in {count} separate pieces."
     :wide_holes(count) =>
       "{kept} twigs held, but they leave {count.with_noun("hole", "holes")} wider than an egg."
     :ring_uncovered => "{kept} twigs held, but their mat doesn't cover all of the dotted ring."
-    :safe => "{kept} twigs lifted as one, without a drop of glue. The wren has laid {level.eggs.with_noun("egg", "eggs")}."
+    :safe => "{kept} twigs lifted as one, without a drop of glue. The wren has laid {eggs.with_noun("egg", "eggs")}."
   }
 }
 

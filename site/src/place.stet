@@ -1,0 +1,34 @@
+// Where the player is: in one of the puzzles, or at a nest of their own.
+import ./design { Design }
+import ./layouts { own_starting_nest, starting_nest }
+import ./level { Level }
+
+pub type Place = puzzle(Level) | own
+
+// These are the tabs, in order.
+pub const places: List<Place> = Level.all.map(level => Place.puzzle(level)) + [Place.own]
+
+pub fn Place.level(self) -> Level? {
+  if self is :puzzle(level) { level } else { none }
+}
+
+pub fn Place.next(self) -> Place? {
+  if (try @level()).next() is some(level) { Place.puzzle(level) } else { Place.own }
+}
+
+pub fn Place.title(self) -> Str {
+  match self {
+    :puzzle(level) => level.title
+    :own => "Your own nest"
+  }
+}
+
+pub fn Place.eggs(self) -> Int { @level()?.eggs else 1 }
+
+// What Start over gives.
+pub fn Place.start(self) -> Design {
+  match self {
+    :puzzle(level) => Design { nest: starting_nest(level), ring: level.ring }
+    :own => Design { nest: own_starting_nest(), ring: 60 }
+  }
+}
