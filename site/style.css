@@ -170,7 +170,7 @@ h1 em {
   }
 
   .stage { display: contents; }
-  #board { grid-area: board; }
+  .bench { grid-area: board; }
   .actions { grid-area: actions; }
   .toolbar { grid-area: tools; }
   .side-view { grid-area: side; }

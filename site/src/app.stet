@@ -10,6 +10,7 @@ import ./panel { Panel }
 import ./place { places }
 import ./progress
 import ./toolbar { Toolbar }
+import ./tools { Tools }
 
 view Page() {
   <main on.keydown={keys.press(event)}>
@@ -19,7 +20,10 @@ view Page() {
     </header>
     <tabs.Panel id="levels" class="table">
       <div class="stage">
-        <Board key={game.place.level()}/>
+        <div class="bench">
+          <Board key={game.place.level()}/>
+          if game.place.has_tools() { <Tools/> }
+        </div>
         <Toolbar/>
       </div>
       <Panel/>

@@ -9,6 +9,7 @@ import ./lifting
 import ./paths
 import ./scenery { Mailbox, NoteOnTheDoor }
 import ./short_ends { End, short_ends }
+import ./tools { focus_tools }
 import ./trial { Trial }
 import ./twig { Twig }
 import ./twig_view { WovenTwigs }
@@ -129,7 +130,11 @@ view TabStop(twig: Twig) {
     on.keydown.enter.prevent={
       game.choose(twig.id)
       await next_draw()
-      Window.focus_match(".passes button", 0)
+      if game.place.has_tools() and game.nest.weave()[twig.id].is_empty() {
+        focus_tools()
+      } else {
+        Window.focus_match(".passes button", 0)
+      }
     }
   />
   <g class="focus-rings">

@@ -1,8 +1,9 @@
 // Where the player is, the nest that's there, and what they're doing to it.
 import extra/undo { History }
 import ./crossing { Pair }
-import ./design { Design }
+import ./design { Design, most_twigs }
 import ./gesture { Gesture, target_at }
+import ./layouts { landed, starting_twig }
 import ./lifting
 import ./place { Place }
 import ./progress { Draft }
@@ -31,11 +32,14 @@ var nudged: Int? = none
 // A run ends when its twig is let go, as a drag does, so Undo can return to where it was left.
 tested claim if @nudged is some(twig) { @chosen == twig }
 
+tested claim if @chosen is some(twig) { 0 <= twig < @settled.twigs.size }
+
 pub live nest = @gesture?.applied_to(@settled) else @settled
 pub live ring = @draft.design.ring
 pub live grips = trial.grips(@nest)
 pub live can_undo = @history.can_undo()
 pub live can_redo = @history.can_redo()
+pub live can_add = @settled.twigs.size < most_twigs
 pub live is_untouched = @draft.design == @place.start()
 
 pub fn open(next: Place) {
@@ -98,6 +102,20 @@ pub fn nudge(by: Vector, degrees: Int) {
   @nudged = twig
 }
 
+pub fn add_twig() {
+  if not @can_add { return }
+  shape = if @chosen is some(id) { @settled.twigs[id] } else { starting_twig }
+  change(it => it.nest.add(landed(shape, it.nest.twigs)))
+  added = @settled.twigs.size - 1
+  choose(added)
+  sound.clatter(added)
+}
+
+pub fn remove_twig() {
+  twig = @chosen else return
+  change(it => it.nest.remove(twig))
+}
+
 pub fn start_over() {
   start = @place.start()
   change(it => it = start, replaced: copy @draft.design)
@@ -107,16 +125,18 @@ pub fn undo() {
   claim lifting.put_down called
 
   interrupt()
-  @history.undo(edit @draft)
-  save()
+  var earlier = copy @draft
+  @history.undo(edit earlier)
+  step_to(earlier)
 }
 
 pub fn redo() {
   claim lifting.put_down called
 
   interrupt()
-  @history.redo(edit @draft)
-  save()
+  var later = copy @draft
+  @history.redo(edit later)
+  step_to(later)
 }
 
 // A second finger is ignored.
@@ -167,11 +187,15 @@ fn change(make_change: fn(edit Design), is_new_step: Bool = true, take replaced:
   make_change(edit next.design)
   if next.design == @draft.design { return }
   if is_new_step { @history.record(@draft) }
-  @draft = next
-  save()
+  step_to(next)
 }
 
-fn save() { progress.save_draft(@place, @draft) }
+// Once twigs have come or gone, the chosen number may be another twig's, or nobody's.
+fn step_to(take next: Draft) {
+  if next.design.nest.twigs.size != @settled.twigs.size { choose(none) }
+  @draft = next
+  progress.save_draft(@place, @draft)
+}
 
 // Ends any lift, drag or run of nudges, since the nest is about to change under it.
 fn interrupt() {

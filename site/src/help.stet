@@ -3,7 +3,7 @@ import widgets/dialog { Dialog }
 import widgets/shortcuts
 import ./keys
 
-const listed_keys = keys.twig_keys + keys.nest_keys
+const listed_keys = keys.twig_keys + keys.nest_keys + keys.tool_keys
 
 pub view Help() {
   var is_open = false

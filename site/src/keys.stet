@@ -2,9 +2,10 @@ import widgets/shortcuts { Command, Listener }
 import ./camera
 import ./game
 import ./lifting
+import ./tools { focus_tools }
 import ./vector { Vector }
 
-pub type Action = slide(x: F64, y: F64) | turn(degrees: Int) | let_go | lift | undo | redo
+pub type Action = slide(x: F64, y: F64) | turn(degrees: Int) | let_go | lift | undo | redo | tools
 
 pub const twig_keys: List<Command<Action>> = [
   Command { id: :slide(-10.0, 0.0), label: "Slide left", keys: "left" },
@@ -31,10 +32,15 @@ pub const nest_keys: List<Command<Action>> = [
   Command { id: :redo, label: "Redo", keys: "mod+shift+z" },
 ]
 
+pub const tool_keys: List<Command<Action>> = [
+  Command { id: :tools, label: "Go to your own nest's tools", keys: "t" },
+]
+
 var listener = Listener()
 
 // While no twig is chosen, the arrow keys are left to scroll the page.
-live commands = if game.chosen is none { nest_keys } else { twig_keys + fine_keys + nest_keys }
+live commands = (if game.chosen is none { nest_keys } else { twig_keys + fine_keys + nest_keys })
+  + (if game.place.has_tools() { tool_keys } else { [] })
 
 pub fn press(event: KeyEvent) {
   pressed = @listener.press(event, @commands) else return
@@ -45,5 +51,6 @@ pub fn press(event: KeyEvent) {
     :lift => if not event.repeat { lifting.lift_or_put_down() }
     :undo => game.undo()
     :redo => game.redo()
+    :tools => focus_tools()
   }
 }

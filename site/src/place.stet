@@ -12,6 +12,8 @@ pub fn Place.level(self) -> Level? {
   if self is :puzzle(level) { level } else { none }
 }
 
+pub fn Place.has_tools(self) -> Bool { self is not :puzzle(_) }
+
 pub fn Place.next(self) -> Place? {
   if (try @level()).next() is some(level) { Place.puzzle(level) } else { Place.own }
 }

@@ -71,6 +71,20 @@ pub fn flip_needlessly(tab: BrowserTab) {
   tab.click(css(".passes button:first-child"))
 }
 
+// Twigs are numbered from 1 here, as they are on the page.
+pub fn choose(tab: BrowserTab, number: Int) {
+  tab.focus(board())
+  tab.focus(css(".tab-stop[aria-label^='Twig {number},']"))
+}
+
+// A twig's crossings as the side view names them, such as "over twig 3".
+pub fn passes_of(tab: BrowserTab, number: Int) -> List<Text> {
+  choose(tab, number)
+  List.filled_by(tab.count(css(".passes button")), at => {
+    tab.name_of(css(".passes button:nth-child({at + 1})"))
+  })
+}
+
 // How many twigs are drawn as held, slipping, loose and spare.
 pub fn grips_drawn(tab: BrowserTab) -> List<Int> {
   ["held", "slipping", "loose", "spare"].map(grip => tab.count(css("#board .grip-{grip}")))
