@@ -114,6 +114,12 @@ h1 em {
   margin-inline: auto;
 }
 
+/* It leaves room for the tools, so that both fit in the window at once. */
+.workshop #board {
+  width: min(100%, max(20rem, (100dvh - 13.5rem) * 10 / 7));
+  margin-inline: auto;
+}
+
 .ring {
   fill: #fff8dc12;
   stroke: #fff8dcb0;
@@ -169,8 +175,17 @@ h1 em {
     justify-content: center;
   }
 
+  .workshop #board {
+    width: min(100%, max(12rem, (100dvh - 13rem) * 7 / 10));
+  }
+
+  /* The button that lifts the nest sticks to the window's foot. */
+  #bench {
+    scroll-margin-bottom: 3.6rem;
+  }
+
   .stage { display: contents; }
-  .bench { grid-area: board; }
+  #bench { grid-area: board; }
   .actions { grid-area: actions; }
   .toolbar { grid-area: tools; }
   .side-view { grid-area: side; }

@@ -18,9 +18,9 @@ view Page() {
       <h1>"A Nest " <em>"Without"</em> " Glue"</h1>
       <LevelTabs/>
     </header>
-    <tabs.Panel id="levels" class="table">
+    <tabs.Panel id="levels" class="table" class.workshop={game.place.has_tools()}>
       <div class="stage">
-        <div class="bench">
+        <div id="bench">
           <Board key={game.place.level()}/>
           if game.place.has_tools() { <Tools/> }
         </div>

@@ -7,6 +7,7 @@ import ./layouts { landed, starting_twig }
 import ./lifting
 import ./place { Place }
 import ./progress { Draft }
+import ./slider { Setting, Slider }
 import ./sound
 import ./trial
 import ./vector { Vector }
@@ -14,6 +15,10 @@ import ./vector { Vector }
 pub var place = progress.last_place()
 pub var chosen: Int? = none
 pub var gesture: Gesture? = none
+
+// While a slider is being dragged, this is where it has got to.
+var sliding: Setting? = none
+
 pub var shows_holes = false
 pub var shows_hint = is_first_lesson()
 
@@ -32,10 +37,14 @@ var nudged: Int? = none
 // A run ends when its twig is let go, as a drag does, so Undo can return to where it was left.
 tested claim if @nudged is some(twig) { @chosen == twig }
 
+// If the latest change was a key's on a slider, this is that slider. Those are undone as one too.
+var keyed: Slider? = none
+
 tested claim if @chosen is some(twig) { 0 <= twig < @settled.twigs.size }
 
-pub live nest = @gesture?.applied_to(@settled) else @settled
-pub live ring = @draft.design.ring
+live adjusted = @sliding?.applied_to(@draft.design, @chosen) else @draft.design
+pub live nest = @gesture?.applied_to(@settled) else @adjusted.nest
+pub live ring = @adjusted.ring
 pub live grips = trial.grips(@nest)
 pub live can_undo = @history.can_undo()
 pub live can_redo = @history.can_redo()
@@ -90,7 +99,11 @@ pub fn flip(pair: Pair) {
 }
 
 pub fn choose(twig: Int?) {
-  if twig != @chosen { @nudged = none }
+  if twig != @chosen {
+    end_run()
+    @sliding = none
+  }
+
   @chosen = twig
 }
 
@@ -114,6 +127,35 @@ pub fn add_twig() {
 pub fn remove_twig() {
   twig = @chosen else return
   change(it => it.nest.remove(twig))
+}
+
+pub fn reading(slider: Slider) -> Int? { slider.reading(@adjusted, @chosen) }
+
+// This only shows the setting, until `settle`. A finger on a second slider is ignored.
+pub fn slide(setting: Setting) {
+  claim if @sliding != old @sliding { lifting.put_down called }
+
+  if @sliding is some(current) and current.slider != setting.slider { return }
+  lifting.put_down()
+  @gesture = none
+  @sliding = setting
+}
+
+pub fn settle(slider: Slider, is_by_key: Bool = false) {
+  if @sliding?.slider != slider { return }
+  next = copy @adjusted
+  if next == @draft.design { return let_go() }
+  change(it => it = next, is_new_step: not (is_by_key and @keyed == slider))
+  if is_by_key { @keyed = slider }
+}
+
+pub fn cancel_slide(slider: Slider) {
+  if @sliding?.slider == slider { let_go() }
+}
+
+pub fn end_run() {
+  @nudged = none
+  @keyed = none
 }
 
 pub fn start_over() {
@@ -141,7 +183,7 @@ pub fn redo() {
 
 // A second finger is ignored.
 pub fn press(pointer: Int, point: Vector, reach: F64) {
-  if @gesture is some(current) and current.pointer != pointer { return }
+  if @sliding is not none or (@gesture is some(current) and current.pointer != pointer) { return }
   let_go()
   if target_at(@settled, @chosen, point, reach) is some(target) {
     twig = target.twig(@settled, @chosen)
@@ -172,10 +214,14 @@ pub fn cancel(pointer: Int) {
   if @gesture?.pointer == pointer { let_go() }
 }
 
-fn let_go() { @gesture = none }
+fn let_go() {
+  @gesture = none
+  @sliding = none
+}
 
 pub fn stop_working() {
   let_go()
+  end_run()
   choose(none)
 }
 
@@ -197,9 +243,9 @@ fn step_to(take next: Draft) {
   progress.save_draft(@place, @draft)
 }
 
-// Ends any lift, drag or run of nudges, since the nest is about to change under it.
+// Ends any lift, drag or run of keys, since the nest is about to change under it.
 fn interrupt() {
   lifting.put_down()
   let_go()
-  @nudged = none
+  end_run()
 }

@@ -140,7 +140,7 @@ pub fn Nest.add(edit self, twig: Twig) {
 
 // The other twigs cross just as they did. This one has kept its old crossings, if it still has
 // them, and lies on top at any new ones.
-spec fn Nest.differs_only_at(self, before: Nest, twig: Int) -> Bool {
+pub spec fn Nest.differs_only_at(self, before: Nest, twig: Int) -> Bool {
   every pair: Pair {
     (pair.has(twig) or @has_crossing(pair) == before.has_crossing(pair))
       and if @has_crossing(pair) {

@@ -1,6 +1,12 @@
 // The tools for building a nest of one's own, which the puzzles don't have.
 import icons { Icon }
 import ./game
+import ./slider { Setting, Slider }
+
+// A slider that has the focus keeps these, which would otherwise slide the twig.
+const slider_keys: List<Text> = [
+  "ArrowLeft", "ArrowRight", "ArrowUp", "ArrowDown", "PageUp", "PageDown", "Home", "End",
+]
 
 pub view Tools() {
   <div class="tools" role="group" aria-label="Tools">
@@ -12,7 +18,49 @@ pub view Tools() {
         <Icon name={icons.minus}/>"Remove"
       </button>
     </div>
+    for slider in Slider.all { <SliderField slider={slider}/> }
   </div>
+}
+
+// A browser sends `change` after each key, and at the end of a drag unless it's back at its start.
+view SliderField(slider: Slider) {
+  var is_by_key = false
+  live reading = game.reading(slider)
+  live position = @reading else slider.least
+
+  <label class="slider sets-{slider.name}">
+    <span>{slider.label}</span>
+    <input
+      type="range"
+      aria-label={slider.label}
+      min={slider.least}
+      max={slider.most}
+      disabled={@reading is none}
+      value={@position}
+      on.keydown={
+        @is_by_key = slider_keys.has(event.key)
+        if @is_by_key { event.stop_propagation() }
+      }
+      on.pointerdown={@is_by_key = false}
+      on.input={slide(Setting { slider, value })}
+      on.change={game.settle(slider, is_by_key: @is_by_key)}
+      on.pointerup={game.settle(slider)}
+      on.pointercancel={game.cancel_slide(slider)}
+      on.blur={
+        game.settle(slider)
+        game.end_run()
+      }
+    />
+    <span class="reading">
+      if @reading is some(number) { "{number}" } else { "–" }
+    </span>
+  </label>
+}
+
+// The page may be scrolled so that the slider shows and the twig doesn't.
+fn slide(setting: Setting) {
+  game.slide(setting)
+  Window.scroll_into_view("bench")
 }
 
 // The button is about to be disabled, so the keyboard goes back to where twigs are chosen.

@@ -1,0 +1,42 @@
+// What the sliders measure, and what setting one does to a design.
+import ./design { Design }
+
+pub table Slider | label: Str | least: Int | most: Int {
+  length         | "Length"   | 100        | 560
+  bend           | "Bend"     | 5          | 200
+  ring           | "Ring"     | 40         | 250
+}
+
+// This is none if the slider needs a twig, and none is chosen.
+pub fn Slider.reading(self, design: Design, chosen: Int?) -> Int? {
+  match self {
+    :length => design.nest.twigs[try chosen].length
+    :bend => design.nest.twigs[try chosen].bend
+    :ring => design.ring
+  }
+}
+
+pub data Setting { slider: Slider, value: Int } where slider.least <= value <= slider.most
+
+// A drag always starts from the design as it was at the press, so a twig that's shortened and let
+// out again without letting go is still woven in.
+pub fn Setting.applied_to(self, take design: Design, chosen: Int?) -> Design {
+  claim @slider.reading(result, chosen) == @slider.reading(old design, chosen).map(_ => @value)
+  claim if @slider.reading(old design, chosen) == @value { identical(result, old design) }
+  claim if @slider == :ring {
+    identical(result.nest, (old design).nest)
+  } else {
+    result.ring == (old design).ring
+  }
+
+  claim if chosen is some(twig) { result.nest.differs_only_at((old design).nest, twig) }
+
+  match (@slider, chosen) {
+    (:length, some(id)) => design.nest.reshape(id, @value, design.nest.twigs[id].bend)
+    (:bend, some(id)) => design.nest.reshape(id, design.nest.twigs[id].length, @value)
+    (:ring, _) => design.ring = @value
+    (_, none) => {}
+  }
+
+  design
+}

@@ -1,0 +1,228 @@
+import test_tabs { BrowserTab, css, open_tab }
+import ./player {
+  board, choose, grips_drawn, lift, open_own, passes_of, report, ring_drawn, shape_of,
+}
+import ./samples { own_basket }
+
+with test_tabs
+
+fn readings(tab: BrowserTab) -> List<Int> {
+  tab.texts(css(".reading")).filter_map(text => text.to_int())
+}
+
+// Where a slider's thumb is at this value, in pixels from its left edge.
+fn thumb_at(tab: BrowserTab, slider: Slider, value: Int) -> F64 {
+  fraction = F64(value - slider.least) / F64(slider.most - slider.least)
+  8.0 + (tab.bounding_box(slider.label).width - 16.0) * fraction
+}
+
+fn point_to(tab: BrowserTab, slider: Slider, value: Int) {
+  tab.point_at(slider.label, thumb_at(tab, slider, value), 16.0)
+}
+
+fn hold(tab: BrowserTab, slider: Slider) {
+  point_to(tab, slider, tab.value(slider.label).to_int() else panic("it's a number"))
+  tab.pointer_down()
+}
+
+fn drag_to(tab: BrowserTab, slider: Slider, value: Int) {
+  hold(tab, slider)
+  point_to(tab, slider, value)
+  tab.pointer_up()
+}
+
+fn open_at_second_twig() -> BrowserTab {
+  tab = open_own(own_basket())
+  choose(tab, 2)
+  tab
+}
+
+test "Length and Bend need a chosen twig, and show its numbers" {
+  tab = open_own(own_basket())
+  expect tab.is_disabled("Length") and tab.is_disabled("Bend") and tab.is_enabled("Ring")
+  expect tab.texts(css(".reading")) == ["–", "–", "60"]
+  choose(tab, 2)
+  expect readings(tab) == [440, 30, 60]
+}
+
+test "each slider reaches both of its limits, which outlast a reload" {
+  (key, limits) = each(("home", [100, 5, 40]), ("end", [560, 200, 250]))
+  tab = open_at_second_twig()
+  for slider in Slider.all { tab.press_in(slider.label, key) }
+  tab.reload()
+  choose(tab, 2)
+  expect readings(tab) == limits
+}
+
+test "a twig that's shortened comes loose, and lies on top once it's dragged back" {
+  tab = open_at_second_twig()
+  drag_to(tab, :length, 110)
+  expect readings(tab)[0] == 110 and grips_drawn(tab) == [0, 3, 3, 0]
+  expect tab.count(css(".short-end")) == 2
+  drag_to(tab, :length, 440)
+  expect passes_of(tab, 2) == ["over twig 4", "over twig 5", "over twig 6"]
+  expect readings(tab)[0] == 440 and grips_drawn(tab)[0] == 0
+  tab.click("Undo")
+  expect tab.value("Length") == "110"
+  tab.click("Undo")
+  expect grips_drawn(tab) == [6, 0, 0, 0] and tab.is_disabled("Undo")
+}
+
+test "the board and tally follow a drag, and one that returns to its start changes nothing" {
+  tab = open_at_second_twig()
+  hold(tab, :length)
+  point_to(tab, :length, 110)
+  expect tab.texts(css(".tally strong")) == ["0 held", "3 slipping", "3 loose", "0 spare"]
+  expect grips_drawn(tab) == [0, 3, 3, 0] and readings(tab)[0] == 110
+  point_to(tab, :length, 440)
+  tab.pointer_up()
+  expect grips_drawn(tab) == [6, 0, 0, 0] and tab.is_disabled("Undo")
+  player.click_at(tab, 0.0, 0.0)
+  expect grips_drawn(tab)[0] == 0
+}
+
+test "a drag is one step, however far it wanders, by pointer or by finger" {
+  (slider, is_finger) = (each(Slider.all), each(false, true))
+  tab = open_at_second_twig()
+  start = tab.value(slider.label).to_int() else panic("it's a number")
+  if is_finger {
+    tab.finger_down(slider.label, thumb_at(tab, slider, start), 16.0)
+    for value in [200, 150] {
+      tab.finger_move(slider.label, thumb_at(tab, slider, value), 16.0)
+    }
+
+    tab.finger_up()
+  } else {
+    hold(tab, slider)
+    for value in [200, 150] { point_to(tab, slider, value) }
+    tab.pointer_up()
+  }
+
+  expect readings(tab)[Int(slider)] == 150
+  tab.click("Undo")
+  expect readings(tab) == [440, 30, 60] and tab.is_disabled("Undo")
+}
+
+test "a drag that's interrupted leaves no trace" {
+  tab = open_at_second_twig()
+  slider = each(Slider.length, Slider.ring)
+  tab.finger_down(slider.label, thumb_at(tab, slider, 200), 16.0)
+  tab.finger_move(slider.label, thumb_at(tab, slider, 110), 16.0)
+  expect readings(tab)[Int(slider)] == 110
+  match each("call", "escape", "ctrl+z") {
+    "call" => tab.cancel_touch()
+    key => {
+      tab.press(key)
+      tab.finger_up()
+    }
+  }
+
+  choose(tab, 2)
+  expect [tab.value("Length"), tab.value("Ring")] == ["440", "60"]
+  expect grips_drawn(tab) == [6, 0, 0, 0] and ring_drawn(tab) == 60 and tab.is_disabled("Undo")
+}
+
+test "a finger on the board doesn't take a slider's twig from it" {
+  tab = open_at_second_twig()
+  tab.finger_down("Length", thumb_at(tab, :length, 440), 16.0)
+  tab.finger_move("Length", thumb_at(tab, :length, 300), 16.0)
+  tab.finger_down(board(), 150.0, 13.0, finger: 2)
+  tab.finger_up(finger: 2)
+  tab.finger_up()
+  expect tab.is_visible("Twig 2 is held") and readings(tab)[0] == 300
+}
+
+test "a run of keys on a slider is one step, and doesn't slide the twig" {
+  tab = open_at_second_twig()
+  before = shape_of(tab, 1)
+  for key in ["right", "right", "up", "left"] { tab.press_in("Ring", key) }
+  expect ring_drawn(tab) == 62 and shape_of(tab, 1) == before
+  for _ in 0..3 { tab.press_in("Length", "left") }
+  for _ in 0..2 { tab.press_in("Bend", "up") }
+  for expected in [[437, 32, 62], [437, 30, 62], [440, 30, 62]] {
+    expect readings(tab) == expected
+      and Slider.all.filter_map(it => tab.value(it.label).to_int()) == expected
+    tab.press("ctrl+z")
+  }
+
+  expect readings(tab) == [440, 30, 60] and tab.is_disabled("Undo")
+}
+
+test "whatever comes between two runs of keys makes them two steps" {
+  tab = open_at_second_twig()
+  tab.press_in("Ring", "right")
+  match each("focus", "lift", "escape", "drag") {
+    "focus" => tab.focus("How to play")
+    "lift" => tab.press("l")
+    "escape" => tab.press("escape")
+    else => drag_to(tab, :ring, 100)
+  }
+
+  between = ring_drawn(tab)
+  for _ in 0..2 { tab.press_in("Ring", "right") }
+  tab.press("ctrl+z")
+  expect ring_drawn(tab) == between
+}
+
+test "setting the ring puts a lift down, and the next one uses it" {
+  tab = open_own(own_basket())
+  lift(tab)
+  expect report(tab)[0] == "It holds!"
+  hold(tab, :ring)
+  point_to(tab, :ring, 70)
+  expect report(tab)[0] == "Your own nest" and ring_drawn(tab) == 70
+  tab.pointer_up()
+  lift(tab)
+  expect report(tab)[0] == "The egg rolled off"
+  tab.reload()
+  expect grips_drawn(tab) == [6, 0, 0, 0] and ring_drawn(tab) == 70
+}
+
+test "a new twig takes the chosen one's shape, or else the starting one" {
+  tab = open_at_second_twig()
+  tab.press_in("Length", "home")
+  tab.press_in("Bend", "end")
+  tab.click("Add a twig")
+  expect tab.is_visible("Twig 7 is spare") and readings(tab) == [100, 200, 60]
+  tab.press("escape")
+  tab.click("Add a twig")
+  expect readings(tab) == [440, 30, 60]
+}
+
+test "another tab sees a drag once it's let go" {
+  tab = open_at_second_twig()
+  other = open_tab("/")
+  hold(tab, :ring)
+  point_to(tab, :ring, 90)
+  expect ring_drawn(other) == 60
+  tab.pointer_up()
+  expect ring_drawn(other) == 90 and other.value("Ring") == "90"
+}
+
+test "the whole mailbox is in the window whenever a slider is used, on a desk or a phone" {
+  (width, height) = each((1366, 768), (360, 740), (320, 568), (844, 390))
+  tab = open_at_second_twig()
+  tab.resize(width, height)
+  expect not tab.overflows_horizontally(css("html"))
+  expect not tab.overflows_horizontally(css("[role=tablist]"))
+  for label in ["Length", "Bend"] {
+    tab.press_in(label, "left")
+    (picture, slider) = (tab.bounding_box(board()), tab.bounding_box(label))
+    expect picture.y > -1.0 and slider.y + slider.height <= F64(height)
+    expect not picture.overlaps(slider) and not tab.bounding_box("Lift the nest").overlaps(slider)
+  }
+}
+
+test "on a phone, a finger's drag brings the twig back into sight, and goes on" {
+  tab = open_at_second_twig()
+  tab.resize(360, 740)
+  tab.scroll_by(css(".story"), 0.0, 600.0)
+  test_tabs.wait(1s)
+  expect tab.bounding_box(board()).y < -200.0
+  tab.finger_down("Bend", thumb_at(tab, :bend, 30), 16.0)
+  tab.finger_move("Bend", thumb_at(tab, :bend, 100), 16.0)
+  expect tab.bounding_box(board()).y > -1.0
+  tab.finger_move("Bend", thumb_at(tab, :bend, 150), 16.0)
+  tab.finger_up()
+  expect readings(tab) == [440, 150, 60]
+}
