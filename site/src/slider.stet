@@ -16,6 +16,17 @@ pub fn Slider.reading(self, design: Design, chosen: Int?) -> Int? {
   }
 }
 
+// A pixel of a short track covers several values, so a drag could miss the one that it began at.
+pub data Notch { start: Int, slack: Int }
+
+pub fn Slider.notch(self, start: Int, track_pixels: F64) -> Notch {
+  Notch { start, slack: (F64(@most - @least) / track_pixels).floor().to_int_clamped() }
+}
+
+pub fn Notch.caught(self, value: Int) -> Int {
+  if (value - @start).abs() <= @slack { @start } else { value }
+}
+
 pub data Setting { slider: Slider, value: Int } where slider.least <= value <= slider.most
 
 // A drag always starts from the design as it was at the press, so a twig that's shortened and let

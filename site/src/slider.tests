@@ -226,3 +226,18 @@ test "on a phone, a finger's drag brings the twig back into sight, and goes on" 
   tab.finger_up()
   expect readings(tab) == [440, 150, 60]
 }
+
+test "on a phone, a drag that ends within a pixel of its start has returned to it" {
+  tab = open_at_second_twig()
+  tab.resize(360, 740)
+  tab.focus("Length")
+  tab.finger_down("Length", thumb_at(tab, :length, 440), 16.0)
+  for value in [110, 441] {
+    tab.finger_move("Length", thumb_at(tab, :length, value), 16.0)
+  }
+
+  tab.finger_up()
+  expect tab.value("Length") == "440" and grips_drawn(tab)[0] == 6 and tab.is_disabled("Undo")
+  tab.press_in("Length", "right")
+  expect readings(tab)[0] == 441
+}

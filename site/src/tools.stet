@@ -1,7 +1,7 @@
 // The tools for building a nest of one's own, which the puzzles don't have.
 import icons { Icon }
 import ./game
-import ./slider { Setting, Slider }
+import ./slider { Notch, Setting, Slider }
 
 // A slider that has the focus keeps these, which would otherwise slide the twig.
 const slider_keys: List<Text> = [
@@ -25,6 +25,7 @@ pub view Tools() {
 // A browser sends `change` after each key, and at the end of a drag unless it's back at its start.
 view SliderField(slider: Slider) {
   var is_by_key = false
+  var notch: Notch? = none
   live reading = game.reading(slider)
   live position = @reading else slider.least
 
@@ -41,11 +42,20 @@ view SliderField(slider: Slider) {
         @is_by_key = slider_keys.has(event.key)
         if @is_by_key { event.stop_propagation() }
       }
-      on.pointerdown={@is_by_key = false}
-      on.input={slide(Setting { slider, value })}
+      on.pointerdown={
+        @is_by_key = false
+        @notch = slider.notch(@position, event.width)
+      }
+      on.input={slide(Setting { slider, value: @notch?.caught(value) else value })}
       on.change={game.settle(slider, is_by_key: @is_by_key)}
-      on.pointerup={game.settle(slider)}
-      on.pointercancel={game.cancel_slide(slider)}
+      on.pointerup={
+        @notch = none
+        game.settle(slider)
+      }
+      on.pointercancel={
+        @notch = none
+        game.cancel_slide(slider)
+      }
       on.blur={
         game.settle(slider)
         game.end_run()
