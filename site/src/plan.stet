@@ -1,4 +1,5 @@
 // A player's own design, written down. Its types hold the limits, so nothing outside them is read.
+import bytes { Bytes }
 import json { Json }
 import ./crossing { Pair }
 import ./design { Design, Ring, most_twigs }
@@ -12,7 +13,7 @@ data PlannedTwig { grain: Number, length: Length, bend: Bend, pose: Pose, raised
   where pose.is_in_the_mailbox()
 
 pub data Plan { ring: Ring, twigs: List<PlannedTwig> } where twigs.size <= most_twigs
-pub Plan is Json
+pub Plan is Json, Bytes
 
 pub fn Plan.of(design: Design) -> Plan {
   twigs = design.nest.twigs.map(twig => PlannedTwig {
