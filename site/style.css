@@ -175,6 +175,10 @@ h1 em {
     justify-content: center;
   }
 
+  .workshop {
+    grid-template-areas: "story" "board" "actions" "sharing" "tools" "side";
+  }
+
   .workshop #board {
     width: min(100%, max(12rem, (100dvh - 13rem) * 7 / 10));
   }
@@ -187,6 +191,7 @@ h1 em {
   .stage { display: contents; }
   #bench { grid-area: board; }
   .actions { grid-area: actions; }
+  .sharing { grid-area: sharing; }
   .toolbar { grid-area: tools; }
   .side-view { grid-area: side; }
 }

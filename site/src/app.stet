@@ -1,6 +1,7 @@
 // A puzzle in which the player weaves a wren's nest from loose twigs.
 import icons { Icon }
 import widgets/tabs
+import widgets/toasts { ToastList }
 import widgets/tooltips { Tooltips }
 import ./board { Board }
 import ./game
@@ -29,6 +30,7 @@ view Page() {
       <Panel/>
     </tabs.Panel>
     <Tooltips/>
+    <ToastList/>
   </main>
 }
 
@@ -37,14 +39,14 @@ view LevelTabs() {
     id="levels"
     aria-label="Nests"
     items={places}
-    selected={game.place}
-    on.select={game.open(value)}
+    selected={game.place.tab()}
+    on.select={if value != game.place.tab() { game.open(value) }}
   >
     view label(place) {
       if place is :puzzle(level) {
         <LevelEgg level={level}/>
       } else {
-        <OwnEgg title={place.title()}/>
+        <OwnEgg title={if game.place.has_tools() { game.place.title() } else { place.title() }}/>
       }
     }
   </tabs.Tabs>

@@ -7,6 +7,7 @@ import ./layouts { landed, starting_twig }
 import ./lifting
 import ./place { Place }
 import ./progress { Draft }
+import ./sharing
 import ./slider { Setting, Slider }
 import ./sound
 import ./trial
@@ -56,12 +57,20 @@ pub fn open(next: Place) {
   @place = next
   @shows_hint = is_first_lesson()
   progress.save_place(next)
+  if next is not :shared(_) { sharing.forget_link() }
   load()
+}
+
+// This replaces the player's own nest just as Start over does.
+pub fn keep_as_own() {
+  kept = copy @draft.design
+  open(:own)
+  replace_with(kept)
 }
 
 // Another tab has saved something, which may be a change to this nest.
 pub fn catch_up() {
-  if progress.draft_of(@place) != @draft { load() }
+  if @place is not :shared(_) and progress.draft_of(@place) != @draft { load() }
 }
 
 fn load() {
@@ -73,7 +82,7 @@ fn load() {
   @history = history_behind(@draft)
 }
 
-// Start over is the only step that outlasts a change of level or a reload.
+// Only a step that replaced the whole nest outlasts a change of place or a reload.
 fn history_behind(loaded: Draft) -> History<Draft> {
   var steps = History<Draft>.new()
   if loaded.replaced is some(earlier) { steps.record(Draft { design: earlier }) }
@@ -158,10 +167,9 @@ pub fn end_run() {
   @keyed = none
 }
 
-pub fn start_over() {
-  start = @place.start()
-  change(it => it = start, replaced: copy @draft.design)
-}
+pub fn start_over() { replace_with(@place.start()) }
+
+fn replace_with(design: Design) { change(it => it = design, replaced: copy @draft.design) }
 
 pub fn undo() {
   claim lifting.put_down called

@@ -5,6 +5,7 @@ import ./game
 import ./level { Level }
 import ./lifting { Scene }
 import ./progress
+import ./sharing { Sharing }
 import ./side_view { SideView }
 import ./trial { Grip }
 import ./words
@@ -31,7 +32,7 @@ pub view Panel() {
       </div>
     </div>
     <Actions/>
-    if game.place is :puzzle(level) { <Feather level={level}/> }
+    if game.place is :puzzle(level) { <Feather level={level}/> } else { <Sharing/> }
     <ul class="tally">
       <Tally grip={:held} meaning="Over, under, over, on held twigs."/>
       <Tally grip={:slipping} meaning="Relies on a twig that will fall."/>

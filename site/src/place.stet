@@ -1,12 +1,17 @@
-// Where the player is: in one of the puzzles, or at a nest of their own.
+// Where the player is: in one of the puzzles, at a nest of their own, or at one from a link.
 import ./design { Design }
 import ./layouts { own_starting_nest, starting_nest }
 import ./level { Level }
 
-pub type Place = puzzle(Level) | own
+pub type Place = puzzle(Level) | own | shared(Design)
 
 // These are the tabs, in order.
 pub const places: List<Place> = Level.all.map(level => Place.puzzle(level)) + [Place.own]
+
+// A shared nest borrows the last tab.
+pub fn Place.tab(self) -> Place {
+  if self is :puzzle(level) { :puzzle(level) } else { :own }
+}
 
 pub fn Place.level(self) -> Level? {
   if self is :puzzle(level) { level } else { none }
@@ -22,6 +27,7 @@ pub fn Place.title(self) -> Str {
   match self {
     :puzzle(level) => level.title
     :own => "Your own nest"
+    :shared(_) => "A shared nest"
   }
 }
 
@@ -32,5 +38,6 @@ pub fn Place.start(self) -> Design {
   match self {
     :puzzle(level) => Design { nest: starting_nest(level), ring: level.ring }
     :own => Design { nest: own_starting_nest(), ring: 60 }
+    :shared(design) => design
   }
 }

@@ -11,7 +11,7 @@ import ./place { Place }
 import ./plan { Plan }
 import ./twig { Pose, Twig }
 
-// A place's design. If it came from Start over, this also has the design that it replaced.
+// A place's design. If it came from Start over or was kept from a link, this also has the design that it replaced.
 pub data Draft { design: Design, replaced: Design? = none }
 
 data SavedNest { poses: List<Pose>, raised: List<Pair> }
@@ -166,6 +166,7 @@ pub fn draft_of(place: Place) -> Draft {
       laid_out(start, @saved.value.replaced.get(level)),
     )
     :own => (@saved.value.own?.restored(), @saved.value.own_replaced?.restored())
+    :shared(_) => (none, none)
   }
 
   Draft { design: latest else start, replaced }
@@ -176,6 +177,9 @@ fn laid_out(start: Design, kept: SavedNest?) -> Design? {
 }
 
 pub fn save_place(place: Place) {
+  claim if place is :shared(_) { Storage.set never called }
+
+  if place is :shared(_) { return }
   @saved.change(it => {
     it.is_at_own = place is :own
     if place is :puzzle(level) { it.level = level }
@@ -183,9 +187,12 @@ pub fn save_place(place: Place) {
 }
 
 pub fn save_draft(place: Place, draft: Draft) {
+  claim if place is :shared(_) { Storage.set never called }
+
   match place {
     :puzzle(level) => @saved.change(it => it.keep(level, draft))
     :own => @saved.change(it => it.keep_own(draft))
+    :shared(_) => {}
   }
 }
 
