@@ -10,8 +10,11 @@ import ./level { Level }
 import ./panel { Panel }
 import ./place { places }
 import ./progress
+import ./sharing { BrowserCopier, Copier }
 import ./toolbar { Toolbar }
 import ./tools { Tools }
+
+with Copier = BrowserCopier {}
 
 view Page() {
   <main on.keydown={keys.press(event)}>

@@ -1,10 +1,11 @@
 import test_tabs { BrowserTab, css, open_blank_tab, open_tab, role }
+import ./design { Design }
 import ./link { fragment_for }
 import ./player {
-  choose, go_to_level, go_to_own, grips_drawn, lift, mend_first_nest, open_level, report,
-  ring_drawn,
+  choose, open_own, passes_of, go_to_level, go_to_own, grips_drawn, lift, mend_first_nest,
+  open_level, report, ring_drawn,
 }
-import ./samples { own_basket }
+import ./samples { own_basket, starting_twigs, woven }
 
 with test_tabs
 
@@ -158,4 +159,72 @@ test "one link can follow another, and a bad one or Back leaves the shared nest"
   }
 
   expect report(tab)[0] == "Dominoes" and save_in(tab) == before
+}
+
+// What's left of a link once its site is taken off.
+fn address_in(link: Str) -> Text {
+  link[link.find_bytes("/#") else panic("it has no fragment")..]
+}
+
+fn copy_link(tab: BrowserTab) -> Text {
+  tab.click("Copy link")
+  link = tab.copied() else panic("nothing was copied")
+  expect link.starts_with("http") and tab.is_visible("Link copied.")
+  address_in(link)
+}
+
+test "a copied link opens in another browser, whose visitor can send back their version" {
+  (maker, visitor) = (open_own(own_basket(ring: 70)), open_blank_tab(browser: "friend"))
+  visitor.visit(copy_link(maker))
+  expect report(visitor)[0] == "A shared nest" and grips_drawn(visitor) == [6, 0, 0, 0]
+  expect ring_drawn(visitor) == 70 and maker.address() == "/"
+  for _ in 0..10 { visitor.press_in("Ring", "left") }
+  maker.visit(copy_link(visitor))
+  lift(maker)
+  expect report(maker)[0] == "It holds!"
+  visitor.reload()
+  expect ring_drawn(visitor) == 70
+}
+
+test "three twigs through one point meet in the same order in a link" {
+  star = woven(starting_twigs([(450, 0, 90), (0, 0, 0), (0, 0, 60), (0, 0, 120)]))
+  tab = open_own(Design { nest: star, ring: 60 })
+  choose(tab, 1)
+  tab.click("Remove")
+  visitor = open_tab(copy_link(tab), browser: "friend")
+  for twig in 1..=3 { expect passes_of(visitor, twig) == passes_of(tab, twig) }
+}
+
+test "copying a link doesn't put a lift down" {
+  tab = open_own(own_basket(ring: 70))
+  tab.click("Lift the nest")
+  expect copy_link(tab) == basket_link() and report(tab)[0] == "Lifting…"
+}
+
+data StubbornCopier {}
+
+StubbornCopier is Copier {
+  fn write(self, _: Str) -> Copier.write { :refused }
+}
+
+test "if the browser won't copy, the link is shown" with Copier = StubbornCopier {} {
+  tab = open_own(own_basket(ring: 70))
+  tab.click("Copy link")
+  expect address_in(tab.value(css("dialog textarea"))) == basket_link()
+  expect tab.is_focused(css("dialog textarea")) and not tab.is_visible("Link copied.")
+  tab.click("Done")
+  expect tab.count(css("dialog")) == 0
+}
+
+test "a refusal waits for a tab that was opened in the background, and goes once it's answered" {
+  tab = open_tab("/#x")
+  tab.hide()
+  test_tabs.wait(1m)
+  tab.show()
+  expect tab.is_visible(refusal)
+  if each(false, true) { tab.click("OK") } else { tab.visit(basket_link()) }
+  test_tabs.wait(1s)
+  expect not tab.is_visible(refusal)
+  tab.visit("/#y")
+  expect tab.is_visible(refusal)
 }
