@@ -1,6 +1,10 @@
 import random
 import test_tabs { css, open_tab }
-import ./player { go_to_level, grips_drawn, has_tip_at, mend_first_nest, open_level }
+import ./link { fragment_for }
+import ./samples { own_basket }
+import ./player {
+  go_to_own, ring_drawn, go_to_level, grips_drawn, has_tip_at, mend_first_nest, open_level,
+}
 
 with test_tabs
 
@@ -31,8 +35,14 @@ test "the nest that Start over replaced is let go once the nest is changed again
 
 type Step = left | right | start_over | undo | redo | lift | other_level | reload | other_tab
 
-// Only the third level's first twig moves, so its tip tells one nest from another.
-data Version { tip: F64 = 347.0, is_start_over: Bool = false }
+// Only the third level's first twig moves, so its tip tells one nest from another. A nest of one's
+// own is told by its twigs' lengths and its ring.
+data Version {
+  tip: F64 = 347.0,
+  lengths: List<Int> = [440, 440, 440, 440, 440, 440],
+  ring: Int = 60,
+  is_start_over: Bool = false,
+}
 
 // The nests that Undo and Redo go between, and which of them is showing.
 data Timeline { versions: List<Version> = [Version {}], now: Int = 0 }
@@ -97,6 +107,109 @@ test "whatever the player does, Undo and Redo agree with a plain list of nests" 
     }
 
     expect has_tip_at(tab, 0, model.tip(), 219.0)
+    expect tab.is_enabled("Undo") == (model.now > 0)
+    expect tab.is_enabled("Redo") == (model.now < model.versions.size - 1)
+  }
+}
+
+type OwnStep =
+  | add
+  | remove
+  | shorten
+  | widen
+  | start_over
+  | undo
+  | redo
+  | reload
+  | other_tab
+  | browse
+  | keep
+
+// Keeping a link counts as a Start over, and neither is a step if it changes nothing.
+fn Timeline.replace(edit self, lengths: List<Int>, ring: Int) {
+  if (lengths, ring) != (@versions[@now].lengths, @versions[@now].ring) {
+    @add(Version { lengths, ring, is_start_over: true })
+  }
+}
+
+test "Undo and Redo agree with a plain list of one's own nests too, whatever links are opened" {
+  set_time_limit(120s)
+  var rng = random.new(each(1, 2, 3)), model = Timeline {}
+  (start, link) = (Version {}, "/#{fragment_for(own_basket(ring: 70))}")
+  tab = open_level(1)
+  go_to_own(tab)
+  for _ in 0..40 {
+    var next = Version { ..model.versions[model.now], is_start_over: false }
+    twig = rng.below(max(next.lengths.size, 1))
+    match OwnStep.all[rng.below(OwnStep.all.size)] {
+      :add | :remove | :shorten if next.lengths.is_empty() => {}
+      :add => {
+        player.choose(tab, twig + 1)
+        tab.click("Add a twig")
+        next.lengths.push(next.lengths[twig])
+        model.add(next)
+      }
+      :remove => {
+        player.choose(tab, twig + 1)
+        tab.click("Remove")
+        _ = next.lengths.remove(twig)
+        model.add(next)
+      }
+      :shorten => {
+        player.choose(tab, twig + 1)
+        for _ in 0..2 { tab.press_in("Length", "left") }
+        next.lengths[twig] -= 2
+        model.add(next)
+      }
+      :widen => {
+        for _ in 0..2 { tab.press_in("Ring", "right") }
+        next.ring += 2
+        model.add(next)
+      }
+      :start_over => {
+        if tab.is_enabled("Start over") { tab.click("Start over") }
+        model.replace(start.lengths, start.ring)
+      }
+      :undo => {
+        tab.press("ctrl+z")
+        model.now = max(model.now - 1, 0)
+      }
+      :redo => {
+        tab.press("ctrl+shift+z")
+        model.now = min(model.now + 1, model.versions.size - 1)
+      }
+      :reload => {
+        tab.reload()
+        model.leave()
+      }
+      :other_tab => {
+        other = open_tab("/")
+        other.press_in("Ring", "right")
+        other.close()
+        next.ring += 1
+        model = Timeline { versions: [next] }
+      }
+      :browse => {
+        tab.visit(link)
+        for button in ["Add a twig", "Back to my own"] { tab.click(button) }
+        model.leave()
+      }
+      :keep => {
+        tab.visit(link)
+        tab.click("Keep as my own")
+        model.leave()
+        model.replace(start.lengths, 70)
+      }
+    }
+
+    tab.focus("Lift the nest")
+    now = model.versions[model.now]
+    expect grips_drawn(tab).sum() == now.lengths.size and ring_drawn(tab) == now.ring
+    if now.lengths.get(twig) is some(length) {
+      player.choose(tab, twig + 1)
+      expect tab.value("Length") == "{length}"
+    }
+
     expect tab.is_enabled("Undo") == (model.now > 0)
     expect tab.is_enabled("Redo") == (model.now < model.versions.size - 1)
   }

@@ -228,3 +228,10 @@ test "a refusal waits for a tab that was opened in the background, and goes once
   tab.visit("/#y")
   expect tab.is_visible(refusal)
 }
+
+test "random clicks and keys break nothing in a shared nest" {
+  set_time_limit(120s)
+  tab = open_tab(basket_link())
+  tab.set_frame_rate(10)
+  tab.run_random_steps(60)
+}
