@@ -55,6 +55,10 @@ test "the rules open and close, and keys don't reach the nest behind them" {
   tab.click("How to play")
   expect tab.has_text(css("dialog"), "Turn left")
   for topic in ["one piece", "arrowhead", "is spare"] { expect tab.has_text(css("dialog"), topic) }
+  for tool in ["Add a twig", "Copy link", "Keep as my own"] {
+    expect tab.has_text(css("dialog"), tool)
+  }
+
   tab.press("l")
   tab.press("escape")
   expect tab.count(css("dialog")) == 0 and tab.is_visible("Lift the nest")

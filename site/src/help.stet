@@ -38,8 +38,21 @@ pub view Help() {
         <strong>"Spare twigs. "</strong>
         "A lilac twig is spare: it lies on the door and crosses nothing. It stays behind in a lift, and doesn't count as used."
       </p>
+      <h3>"Your own nest"</h3>
+      <p>
+        <strong>"Build. "</strong>
+        "The last tab has no puzzle, hint or award. Add a twig, up to 20, and it copies the chosen one's shape. Remove takes the chosen twig out, Length and Bend reshape it, and Ring sets how much the mat has to cover."
+      </p>
+      <p>
+        <strong>"Share. "</strong>
+        "Copy link puts the whole nest in a link. Whoever opens it can lift it, change it and send their version back, but none of that is saved, and Start over or a reload gives the link's nest again."
+      </p>
+      <p>
+        <strong>"Keep. "</strong>
+        "Keep as my own puts a shared nest in place of yours, and Undo brings yours back. Back to my own, or going to a puzzle, leaves it."
+      </p>
       <h3>"Keys"</h3>
-      <p>"Tab chooses a twig, and Enter goes to its crossings. Hold Shift for smaller steps."</p>
+      <p>"Tab chooses a twig, and Enter goes to its crossings. Hold Shift for smaller steps. T goes to the tools with that twig still chosen, and there the arrows work a slider."</p>
       <shortcuts.Sheet commands={listed_keys}/>
       <footer>
         <button class="primary" on.click={@is_open = false}>"Back to the nest"</button>
