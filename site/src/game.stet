@@ -41,6 +41,9 @@ tested claim if @nudged is some(twig) { @chosen == twig }
 // If the latest change was a key's on a slider, this is that slider. Those are undone as one too.
 var keyed: Slider? = none
 
+// So whatever the tools make can be saved and shared.
+tested claim if @place.has_tools() { @draft.design.is_within_limits() }
+
 tested claim if @chosen is some(twig) { 0 <= twig < @settled.twigs.size }
 
 live adjusted = @sliding?.applied_to(@draft.design, @chosen) else @draft.design

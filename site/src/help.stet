@@ -52,7 +52,9 @@ pub view Help() {
         "Keep as my own puts a shared nest in place of yours, and Undo brings yours back. Back to my own, or going to a puzzle, leaves it."
       </p>
       <h3>"Keys"</h3>
-      <p>"Tab chooses a twig, and Enter goes to its crossings. Hold Shift for smaller steps. T goes to the tools with that twig still chosen, and there the arrows work a slider."</p>
+      <p>
+        "Tab chooses a twig, and Enter goes to its crossings. Hold Shift for smaller steps. T goes to the tools with that twig still chosen, and there the arrows work a slider."
+      </p>
       <shortcuts.Sheet commands={listed_keys}/>
       <footer>
         <button class="primary" on.click={@is_open = false}>"Back to the nest"</button>

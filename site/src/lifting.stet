@@ -18,7 +18,10 @@ pub var scene: Scene? = none
 // What's shown is always the lift of the nest as it is now, and what that earns here.
 tested claim if @scene is some(now) {
   now.trial == Trial.of(game.nest, F64(game.ring))
-    and now.award == award_here(now.trial.egg_test.verdict)
+    and now.award == match game.place {
+      :puzzle(level) => award_for(level, game.nest, now.trial.egg_test.verdict)
+      :own | :shared(_) => Award.nothing
+    }
 }
 
 // Twigs fall in the trial's order, and the egg waits for the last of them.

@@ -3,7 +3,7 @@ import bytes
 import codec
 import crc
 import ./design { Design }
-import ./plan { Plan }
+import ./plan { Plan, are_alike }
 
 // Base64 can end in a dash, which a chat may take for punctuation and leave out of the link.
 const ending = ".nest"
@@ -19,8 +19,19 @@ fn sealed(body: [u8]) -> Text {
 }
 
 pub fn design_in(fragment: Str) -> Design? {
+  claim if result is some(design) { design.is_within_limits() }
+
   whole = try codec.from_base64_exact(try fragment.strip_suffix(ending), codec.base64_url_safe)
   checksum = try whole.be32(0)
   if checksum != crc.crc32(0, whole[4..]) { return none }
   (try bytes.try_decode<Plan>(whole[4..])).restored()
+}
+
+pub proof fn a_link_opens_what_was_copied(design: Design) {
+  require design.is_within_limits()
+  claim if fragment_for(design) returns fragment {
+    if design_in(fragment) returns read { read is some(opened) and are_alike(opened, design) }
+  }
+
+  plan.a_design_is_restored_as_it_was(design)
 }

@@ -117,6 +117,7 @@ pub fn Nest.reshape(edit self, twig: Int, length: Length, bend: Bend) {
   require 0 <= twig < @twigs.size
   claim @twigs == (old @twigs).with_item_at(twig, @twigs[twig])
   claim @twigs[twig].length == length and @twigs[twig].bend == bend
+  claim @twigs[twig].pose.heading == old @twigs[twig].pose.heading
   claim @differs_only_at(old self, twig)
   claim if length == old @twigs[twig].length and bend == old @twigs[twig].bend {
     identical(self, old self)

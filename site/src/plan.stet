@@ -28,6 +28,11 @@ pub fn Plan.of(design: Design) -> Plan {
 }
 
 fn raised_by(nest: Nest, first: Int) -> List<Number> {
+  claim every second: Number {
+    result.has(second)
+      == (second < nest.twigs.size and second != first and nest.raised.has(Pair { first, second }))
+  }
+
   var seconds = List<Number>()
   for second in 0..nest.twigs.size {
     if second != first and nest.raised.has(Pair { first, second }) { seconds.push(second) }
@@ -38,14 +43,57 @@ fn raised_by(nest: Nest, first: Int) -> List<Number> {
 
 // This is none if two twigs have one grain, or a twig is raised over itself or one that's missing.
 pub fn Plan.restored(self) -> Design? {
-  var twigs = List<Twig>(), raised = List<Pair>()
-  for id, planned in @twigs {
-    PlannedTwig { grain, length, bend, pose, .. } = planned
-    if twigs.any(earlier => earlier.grain == grain) { return none }
-    if planned.raised.any(second => second == id or second >= @twigs.size) { return none }
-    twigs.push(Twig { id, length, bend, pose, grain })
-    raised.extend(planned.raised.map(second => Pair { first: id, second }))
+  claim if result is some(design) { design.is_within_limits() }
+
+  twigs = List.filled_by(@twigs.size, id => {
+    PlannedTwig { grain, length, bend, pose, .. } = @twigs[id]
+    Twig { id, length, bend, pose, grain }
+  })
+
+  design = Design { nest: Nest.with_grains(twigs, try @raised_pairs()), ring: @ring }
+  if design.is_within_limits() { design } else { none }
+}
+
+fn Plan.raised_pairs(self) -> List<Pair>? {
+  claim (result is not none) == every first, planned in @twigs {
+    every second in planned.raised { second != first and second < @twigs.size }
   }
 
-  Design { nest: Nest.with_grains(twigs, raised), ring: @ring }
+  claim if result is some(pairs) {
+    every pair: Pair {
+      pairs.has(pair)
+        == (0 <= pair.first < @twigs.size
+          and any second in @twigs[pair.first].raised { second == pair.second })
+    }
+  }
+
+  var pairs = List<Pair>()
+  for first, planned in @twigs {
+    invariant every pair: Pair {
+      pairs.has(pair)
+        == (0 <= pair.first < first
+          and any second in @twigs[pair.first].raised { second == pair.second })
+    }
+
+    if planned.raised.any(second => second == first or second >= @twigs.size) { return none }
+    pairs.extend(planned.raised.map(second => Pair { first, second }))
+  }
+
+  pairs
+}
+
+// The same ring and the same twigs, with the same one on top wherever two of them could cross.
+pub spec fn are_alike(one: Design, another: Design) -> Bool {
+  one.ring == another.ring and one.nest.twigs == another.nest.twigs and every pair: Pair {
+    if 0 <= pair.first < one.nest.twigs.size and 0 <= pair.second < one.nest.twigs.size {
+      one.nest.top(pair) == another.nest.top(pair)
+    }
+  }
+}
+
+pub proof fn a_design_is_restored_as_it_was(design: Design) {
+  require design.is_within_limits()
+  claim if Plan.of(design) returns plan {
+    if plan.restored() returns read { read is some(again) and are_alike(again, design) }
+  }
 }

@@ -11,7 +11,8 @@ import ./place { Place }
 import ./plan { Plan }
 import ./twig { Pose, Twig }
 
-// A place's design. If it came from Start over or was kept from a link, this also has the design that it replaced.
+// A place's design. If it came from Start over or was kept from a link, this also has the design
+// that it replaced.
 pub data Draft { design: Design, replaced: Design? = none }
 
 data SavedNest { poses: List<Pose>, raised: List<Pair> }
@@ -72,6 +73,16 @@ fn Progress.keep_own(edit self, draft: Draft) {
 
   @own = Plan.of(draft.design)
   @own_replaced = draft.replaced.map(earlier => Plan.of(earlier))
+}
+
+fn Progress.keep_at(edit self, place: Place, draft: Draft) {
+  claim if place is :shared(_) { identical(self, old self) }
+
+  match place {
+    :puzzle(level) => @keep(level, draft)
+    :own => @keep_own(draft)
+    :shared(_) => {}
+  }
 }
 
 // If the save is damaged, each part and each entry is read by itself, so that none costs another.
@@ -177,8 +188,6 @@ fn laid_out(start: Design, kept: SavedNest?) -> Design? {
 }
 
 pub fn save_place(place: Place) {
-  claim if place is :shared(_) { Storage.set never called }
-
   if place is :shared(_) { return }
   @saved.change(it => {
     it.is_at_own = place is :own
@@ -187,15 +196,14 @@ pub fn save_place(place: Place) {
 }
 
 pub fn save_draft(place: Place, draft: Draft) {
-  claim if place is :shared(_) { Storage.set never called }
+  proved require place == game.place
 
-  match place {
-    :puzzle(level) => @saved.change(it => it.keep(level, draft))
-    :own => @saved.change(it => it.keep_own(draft))
-    :shared(_) => {}
-  }
+  // Even an empty change would write the save again.
+  if place is not :shared(_) { @saved.change(it => it.keep_at(place, draft)) }
 }
 
 pub fn save_award(level: Level, earned: Award) {
+  proved require game.place == :puzzle(level)
+
   @saved.change(it => it.awards[level] = earned.or_better(it.awards.get(level) else :nothing))
 }

@@ -7,7 +7,8 @@ pub fn briefing(place: Place) -> Str {
   match place {
     :puzzle(level) => story(level)
     :own => "No puzzle here. Cut and bend as many as twenty twigs, set the ring, and weave whatever you like."
-    :shared(_) => "Someone has sent you this. Lift it, or mend it. Nothing is saved unless you keep it."
+    :shared(_) =>
+      "Someone has sent you this. Lift it, or mend it. Nothing is saved unless you keep it."
   }
 }
 
