@@ -6,6 +6,8 @@ import ./player {
   open_level, report, ring_drawn,
 }
 import ./samples { own_basket, starting_twigs, woven }
+import ./twig { Twig }
+import ./vector { Vector }
 
 with test_tabs
 
@@ -234,4 +236,32 @@ test "random clicks and keys break nothing in a shared nest" {
   tab = open_tab(basket_link())
   tab.set_frame_rate(10)
   tab.run_random_steps(60)
+}
+
+// Twenty long, bowed twigs that cross 280 times or more, and all stay 70 from the floor's middle.
+fn thicket() -> Design {
+  twigs = List.filled_by(20, at => {
+    way = Vector.at_angle(F64(at * 18 - 90).to_radians())
+    Twig { ..samples.across(0), length: 560, bend: 200 }.placed(way * 70.0, at * 18)
+  })
+
+  var nest = woven(twigs)
+  samples.weave_in(edit nest)
+  Design { nest, ring: 100 }
+}
+
+test "the largest nest goes through a link, a reshaping and a lift" {
+  set_time_limit(120s)
+  expect thicket().nest.crossings().size >= 280
+  link = copy_link(open_own(thicket()))
+  expect link.size < 2000
+  tab = open_tab(link, browser: "friend")
+  tab.set_frame_rate(10)
+  tab.click("Show holes")
+  choose(tab, 20)
+  tab.press_in("Length", "left")
+  tab.click("Keep as my own")
+  lift(tab)
+  expect grips_drawn(tab) == [20, 0, 0, 0]
+  expect report(tab)[1] == "20 twigs held, but they leave 1 hole wider than an egg."
 }
