@@ -93,6 +93,13 @@ h1 em {
   background: none;
 }
 
+/* The card has fewer words here, which leaves room for a shared nest's buttons. */
+@media (width > 56rem) {
+  .workshop .story {
+    min-height: 8.75rem;
+  }
+}
+
 @media (max-width: 56rem) {
   .own-title {
     display: none;
@@ -186,6 +193,10 @@ h1 em {
   /* The button that lifts the nest sticks to the window's foot. */
   #bench {
     scroll-margin-bottom: 3.6rem;
+  }
+
+  .toasts {
+    --toasts-inset: auto 0.75rem 4rem auto;
   }
 
   .stage { display: contents; }

@@ -265,3 +265,14 @@ test "the largest nest goes through a link, a reshaping and a lift" {
   expect grips_drawn(tab) == [20, 0, 0, 0]
   expect report(tab)[1] == "20 twigs held, but they leave 1 hole wider than an egg."
 }
+
+test "a shared nest's card fits a laptop, and a notice doesn't cover the lift on a phone" {
+  tab = open_tab(basket_link())
+  tab.resize(1366, 768)
+  card = tab.bounding_box(css(".panel"))
+  expect card.y + card.height <= 768.0
+  tab.resize(360, 740)
+  tab.visit("/#x")
+  test_tabs.wait(1s)
+  expect not tab.bounding_box(css(".toast")).overlaps(tab.bounding_box("Lift the nest"))
+}

@@ -27,6 +27,9 @@ test "a nest has from no twigs to twenty, and Start over gives six" {
   for _ in 0..14 { tab.click("Add a twig") }
   expect grips_drawn(tab) == [0, 0, 0, 20] and tab.is_disabled("Add a twig")
   expect tab.is_visible("Twig 20 is spare")
+  landed = shape_of(tab, 19)
+  tab.press("up")
+  expect shape_of(tab, 19) != landed
   for _ in 0..20 {
     choose(tab, 1)
     tab.click("Remove")
