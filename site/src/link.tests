@@ -90,3 +90,10 @@ test "a link that's outside any limit is refused, even under a sound checksum" {
     expect not opens(Forged { twigs: [twig] })
   }
 }
+
+test "a link that has been sent goes on opening" {
+  sent = "MQVV8IIxDEylGEamBTgotUxjp8W1LOEYHkCDXYiLrfiyGFo4OwAZuAEAGB5Ag12Ii634shhaAAAZuAEBGB5Ag12I"
+    + "i634shhaGDwAGbgBAhgeQQGDXYiLrfiyAAA4Oxm4AQMYHkIAAoNdiIut-LIAAAAZuAEEGB5BAYNdiIut-LIAABg8"
+    + "GbgBBQ.nest"
+  expect design_in(sent) == own_basket(ring: 70)
+}
