@@ -4,6 +4,8 @@ A wren is building in the mailbox again. In each of nine puzzles, you weave her 
 
 Drag a twig by its middle to slide it, or by an end to turn it. Click a crossing to swap over for under. Then press **Lift the nest**. Each puzzle has a hint, and a feather for solving it with few flips, moves or twigs. It also works by touch or by keyboard alone, and **How to play** lists the keys. Your nests are kept in the browser.
 
+The tenth tab, **Your own nest**, lets you add, remove, cut and bend twigs, and set the ring. **Copy link** sends that nest to a friend, who can lift it, mend it and keep it. By keyboard, T goes from a chosen twig to the tools.
+
 It's written in Stet, whose pages are experimental, and has only been tried in Chromium. It needs Node 22.15 or later to run or test.
 
     stet run --watch    # serves the page
@@ -50,7 +52,7 @@ Your own nest:
 - **Add a twig,** up to 20, copies the chosen twig's shape or else the starting one. The new twig is last, and is chosen. It lands upright on the door, as far to one side of the others as it can, and on top of any that it crosses.
 - **Remove** takes out the chosen twig, and later twigs move down a number. Nothing is chosen after that, or after an Undo, a Redo or a Start over that changes the number of twigs.
 - **Length** (100 to 560) and **Bend** (5 to 200) keep the chosen twig's middle and heading, unless a wall pushes it in. Its crossings go as in a move. **Ring** is from 40 to 250.
-- A drag of one of those three is one step for Undo, and one that returns to its start changes nothing. A run of keys is one step too, and ends when the slider loses the focus.
+- A drag of one of those three is one step for Undo, and one that returns to its start changes nothing. A run of keys is one step too, and ends when the slider loses the focus. Using a slider scrolls the whole mailbox into sight.
 - Undo, Redo, Start over, saving, two tabs and damaged saves work as in a puzzle, and cover the twigs' number and shapes, and the ring.
 
 Sharing:
@@ -59,11 +61,12 @@ Sharing:
 - A link opens in the tenth tab as "A shared nest", with the same tools. Nothing about it is saved, and another tab doesn't disturb it. Start over or a reload gives the link's nest again.
 - **Keep as my own** replaces your own nest as Start over does, so Undo brings the old one back, even after a reload. Keeping a nest that's already your own replaces nothing.
 - Keeping it, **Back to my own** and going to a puzzle each take the link out of the address.
-- A link that's cut short, altered, outside the limits above, or has a twig's middle outside the mailbox and its door is refused whole. The page opens as usual, says so, and takes the link out of the address. Anything after a `#` counts as a link.
+- A link that's cut short, altered, outside the limits above, or has a twig's middle outside the mailbox and its door is refused whole. The page opens as usual, says so until that's dismissed, and takes the link out of the address. Anything after a `#` counts as a link.
 
 ## Limits
 
 - A hole that's wider than the egg by under 0.4% may pass as safe.
+- On a phone, a pixel of the Length slider is about two units, so a finger may not find every value. Keys do.
 - A browser that's killed may lose its latest saves.
 - If a save has two readable nests under one puzzle's name, nothing says which is its own, and the later one opens.
 
@@ -73,6 +76,7 @@ These hold for every nest. They take the geometry's word for whether and where t
 
 - **Crossings.** Each is listed just once, and both of its twigs meet it, in order along them. One goes over and the other under, and a flip changes that crossing and nothing else (crossing.stet, nest.stet).
 - **Moves.** A move or a drag changes only one twig's pose, and flips no crossing that's still there. A moved or dragged twig lies on top at its new ones, and a click moves nothing (nest.stet, gesture.stet). That a drag follows the pointer is only tested.
+- **Adding, removing and reshaping.** The other twigs lie exactly where they did, so they have the same crossings, with the same twig on top at each. A new or reshaped twig keeps the crossings that it still has, and lies on top at new ones. A slider gives the value that it's set to, and changes nothing if that's where it began (nest.stet, slider.stet). That the others' crossings are then listed in the same order, where a new twig lands, and how a wall pushes a twig in are only tested.
 - **Survivors.** Every survivor is held by survivors, and no twig falls that belongs to any group that holds itself together. Any order of checking leaves the same twigs (holding.stet).
 - **Falls.** Each twig survives, falls once or is spare, and only one of those. As it falls, the twigs that haven't yet fallen don't hold it. It's spare just when its middle is past the hinge and it crosses nothing (trial.stet).
 - **Grips.** On the floor, a twig is called held just when it would survive, and loose just when it isn't spare and all the twigs together don't hold it (trial.stet).
@@ -80,13 +84,15 @@ These hold for every nest. They take the geometry's word for whether and where t
 - **The egg test** is given exactly the survivors. It measures every outline that was found round a hole, wherever it is and however large, apart from slivers with an area of up to 1. A hole is only called wide if a point in it was found to have room for the egg. The egg is safe just when there's a mat, it's all one piece, no hole is called wide, and the ring was measured as covered (trial.stet, mesh.stet, egg.stet). That the search finds such a point when there is one is only tested.
 - **Awards.** A nest earns an award just when its egg is safe, and so only if its survivors are all one piece. It earns a feather just when it's also within the level's limit on flips, moves or twigs (award.stet).
 - **Saving.** The poses and crossings that are taken from a nest to be saved give the same nest back (progress.stet). Saving a puzzle's nest, and the one that Start over replaced, changes no other puzzle's and no award. In a damaged save, every readable award is kept unless its puzzle has a better one, every puzzle with a readable nest gets one, and nothing is made up, whatever the other entries hold. Splitting a save into its entries, and the trip through JSON and the browser's storage, are only tested.
-- **Changing a lifted nest.** The four functions that change or replace the nest each call `put_down`, which clears the lift that's shown (game.stet, lifting.stet). This rests on Stet's experimental model of a page, and wouldn't cover a fifth. The tested claims below would, once a test ran it during a lift.
+- **Links.** For any nest within the limits, its link isn't refused, and gives the same ring and twigs, with the same twig on top at every crossing. Whatever is read from a link, or from the save as your own nest, is within the limits (link.stet, plan.stet). A link's length, that one that's cut or altered is refused, and the trip through the clipboard and the address are only tested.
+- **Shared nests.** A nest is only ever saved under the place that the player is at, and an award under the puzzle that they're in. Saving under a shared nest changes nothing, and saving your own changes no puzzle's nest or award, nor the reverse (progress.stet). That opening and leaving a link lose nothing is only tested.
+- **Changing a lifted nest.** The five functions that change or replace the nest or its ring each call `put_down`, which clears the lift that's shown (game.stet, lifting.stet). This rests on Stet's experimental model of a page, and wouldn't cover a sixth. The tested claims below would, once a test ran it during a lift.
 
-Working out a lift, the twigs' grips and the place where an egg falls **always ends, and never panics,** unless memory runs out. The two searches in egg.stet end because they count their rounds, and it's only tested that they have enough. The claims on moves, awards and saving are for calls that return, and nothing proves that the views and handlers can't panic.
+Working out a lift, the twigs' grips and the place where an egg falls **always ends, and never panics,** unless memory runs out. The two searches in egg.stet end because they count their rounds, and it's only tested that they have enough. The claims on moves, tools, awards, saving and links are for calls that return, and nothing proves that the views and handlers can't panic.
 
 ## What's checked at run time
 
-A twig's length, bend and pose are in range, a crossing has two different twigs, and a move names a twig of the nest. Wherever the compiler can't prove one of those, it's checked as the page runs. A save is checked as it's read.
+A twig's length, bend and pose are in range, a crossing has two different twigs, and a move names a twig of the nest. Wherever the compiler can't prove one of those, it's checked as the page runs. A save or a link is checked as it's read, and your own nest is checked for its number of twigs and their places as it's written.
 
 ## What's only tested
 
@@ -99,8 +105,9 @@ A twig's length, bend and pose are in range, a crossing has two different twigs,
 - **The puzzles:** each starts unsolved, and has an answer that earns its feather.
 - **The lift that's shown.** After every event in every page test, two tested claims in lifting.stet check that its result and award are those of the nest and level as they are now, and that its twigs fall in order, before the egg is tried.
 - **Runs of keys.** A tested claim in game.stet checks, after the same events, that a run ends when its twig is let go.
-- **Undo and Start over,** against a plain list of nests, over random runs of moves, lifts, changes of puzzle, reloads and another tab's work.
-- **The page:** what it draws and says, the grips that it shows in the air, pointer, touch and keys, where it marks the focus, interrupted drags and lifts, undo, saving, keeping the best award, and two tabs at once.
+- **The tools.** Two more check that the chosen twig exists, and that your own nest or a shared one stays within the limits, and so can be saved and shared.
+- **Undo, Start over and Keep as my own,** against a plain list of nests, over random runs of moves, tools, lifts, links, changes of puzzle, reloads and another tab's work.
+- **The page:** what it draws and says, the grips that it shows in the air, pointer, touch and keys, where it marks the focus, interrupted drags and lifts, undo, saving, keeping the best award, two tabs at once, the sliders, and opening and copying links.
 
 No test checks how the sounds sound, or how the animations move.
 
@@ -111,9 +118,10 @@ It's all in site/src, with each file's tests and styles beside it.
 | Part | Files |
 |-|-|
 | Geometry | vector, arc, twig, crossing, outline, mesh, short_ends |
-| Rules | holding, nest, pieces, egg, trial, gesture |
+| Rules | holding, nest, pieces, egg, trial, gesture, design, slider |
 | Puzzles | level, layouts, award, hint, words |
-| State | game, lifting, progress, keys, camera, sound |
-| Views | app, board, panel, toolbar, help, scenery, wren, paths, drift, and those that end in `_view` |
+| Writing a nest down | plan, link |
+| State | game, place, lifting, progress, sharing, keys, camera, sound |
+| Views | app, board, panel, toolbar, tools, help, scenery, wren, paths, drift, and those that end in `_view` |
 
-It uses Stet's look, icons, tabs, tooltips, dialog, shortcuts and extra/undo. It leaves out extra/zoomable and extra/gestures, which pan and zoom a whole picture, where a drag here slides or turns one twig. It leaves out toasts because a lift's result has to stay while you study the nest.
+It uses Stet's look, icons, tabs, tooltips, dialog, toasts, shortcuts and extra/undo. It leaves out extra/zoomable and extra/gestures, which pan and zoom a whole picture, where a drag here slides or turns one twig. A lift's result isn't a toast, because it has to stay while you study the nest. The sliders are the browser's own, since widgets/range_slider has two thumbs.
