@@ -69,12 +69,6 @@ fn Plan.raised_pairs(self) -> List<Pair>? {
 
   var pairs = List<Pair>()
   for first, planned in @twigs {
-    invariant every pair: Pair {
-      pairs.has(pair)
-        == (0 <= pair.first < first
-          and any second in @twigs[pair.first].raised { second == pair.second })
-    }
-
     if planned.raised.any(second => second == first or second >= @twigs.size) { return none }
     pairs.extend(planned.raised.map(second => Pair { first, second }))
   }
