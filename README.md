@@ -84,7 +84,7 @@ These hold for every nest. They take the geometry's word for whether and where t
 - **The egg test** is given exactly the survivors. It measures every outline that was found round a hole, wherever it is and however large, apart from slivers with an area of up to 1. A hole is only called wide if a point in it was found to have room for the egg. The egg is safe just when there's a mat, it's all one piece, no hole is called wide, and the ring was measured as covered (trial.stet, mesh.stet, egg.stet). That the search finds such a point when there is one is only tested.
 - **Awards.** A nest earns an award just when its egg is safe, and so only if its survivors are all one piece. It earns a feather just when it's also within the level's limit on flips, moves or twigs (award.stet).
 - **Saving.** The poses and crossings that are taken from a nest to be saved give the same nest back (progress.stet). Saving a puzzle's nest, and the one that Start over replaced, changes no other puzzle's and no award. In a damaged save, every readable award is kept unless its puzzle has a better one, every puzzle with a readable nest gets one, and nothing is made up, whatever the other entries hold. Splitting a save into its entries, and the trip through JSON and the browser's storage, are only tested.
-- **Links.** For any nest within the limits, its link isn't refused, and gives the same ring and twigs, with the same twig on top at every crossing. Whatever is read from a link, or from the save as your own nest, is within the limits (link.stet, plan.stet). A link's length, that one that's cut or altered is refused, and the trip through the clipboard and the address are only tested.
+- **Links.** For any nest within the limits, its link isn't refused, and gives the same ring and twigs, with the same twig on top at every crossing (link.stet, plan.stet). The limits are checked on every read of a link or of your own saved nest. That they're the right limits, a link's length, that one that's cut or altered is refused, and the trip through the clipboard and the address are only tested.
 - **Shared nests.** A nest is only ever saved under the place that the player is at, and an award under the puzzle that they're in. Saving under a shared nest changes nothing, and saving your own changes no puzzle's nest or award, nor the reverse (progress.stet). That opening and leaving a link lose nothing is only tested.
 - **Changing a lifted nest.** The five functions that change or replace the nest or its ring each call `put_down`, which clears the lift that's shown (game.stet, lifting.stet). This rests on Stet's experimental model of a page, and wouldn't cover a sixth. The tested claims below would, once a test ran it during a lift.
 
