@@ -4,7 +4,7 @@ A wren is building in the mailbox again. In each of nine puzzles, you weave her 
 
 Drag a twig by its middle to slide it, or by an end to turn it. Click a crossing to swap over for under. Then press **Lift the nest**. Each puzzle has a hint, and a feather for solving it with few flips, moves or twigs. It also works by touch or by keyboard alone, and **How to play** lists the keys. Your nests are kept in the browser.
 
-The tenth tab, **Your own nest**, lets you add, remove, cut and bend twigs, and set the ring. **Copy link** sends that nest to a friend, who can lift it, mend it and keep it. By keyboard, T goes from a chosen twig to the tools.
+The tenth tab, **Your own nest**, lets you add, remove, cut and bend twigs, and set the ring. Whenever you add or remove one, the spare twigs line up in a row on the door. **Copy link** sends that nest to a friend, who can lift it, mend it and keep it. By keyboard, T goes from a chosen twig to the tools.
 
 It's written in Stet, whose pages are experimental, and has only been tried in Chromium. It needs Node 22.15 or later to run or test.
 
@@ -27,6 +27,8 @@ These must always hold too:
 - A nest earns an award only if its survivors are all one piece.
 - Damage to one saved nest or award never costs the player any other.
 - Adding, removing or reshaping a twig never changes how the others cross one another: which cross, in what order, or which is on top.
+- Lining up never moves a twig that isn't spare.
+- One Undo of an Add or a Remove puts every twig back exactly where it lay.
 - A link opens exactly the nest that was copied, so it lifts the same way.
 - A shared nest changes no saved nest or award until the player keeps it.
 
@@ -49,11 +51,19 @@ Beyond the spec:
 Your own nest:
 
 - It starts with six spare twigs, of length 440 and bend 30, and a ring of radius 60. A safe nest gets one egg. It has no hint and earns no award, and the puzzles have none of its tools.
-- **Add a twig,** up to 20, copies the chosen twig's shape or else the starting one. The new twig is last, and is chosen. It lands upright on the door, as far to one side of the others as it can, and on top of any that it crosses.
+- **Add a twig,** up to 20, copies the chosen twig's shape or else the starting one. The new twig is last, and is chosen. It lands at the end of the row, on top of any that it crosses.
 - **Remove** takes out the chosen twig, and later twigs move down a number. Nothing is chosen after that, or after an Undo, a Redo or a Start over that changes the number of twigs.
 - **Length** (100 to 560) and **Bend** (5 to 200) keep the chosen twig's middle and heading, unless a wall pushes it in. Its crossings go as in a move. **Ring** is from 40 to 250.
 - A drag of one of those three is one step for Undo, and one that returns to its start changes nothing. A run of keys is one step too, and ends when the slider loses the focus. Using a slider scrolls the whole mailbox into sight.
 - Undo, Redo, Start over, saving, two tabs and damaged saves work as in a puzzle, and cover the twigs' number and shapes, and the ring.
+
+The row of spare twigs:
+
+- **Add a twig** and **Remove** line the spare twigs up on the door, in your own nest or a shared one. That's part of the same step for Undo, Redo, saving and links. Nothing else lines them up.
+- The row is the twigs that are spare before an Add, and then the new one, or those that are spare after a Remove. It runs in number order from the hinge, and each twig lies at heading 90 and y = 0, with its own length and bend.
+- In a row of n, the middles are 32 apart, or 260 ÷ n rounded down if that's less. It's centered on x = 466, and a half is rounded down.
+- Lining up makes no crossing, since that would change how the other twigs cross. So a spare twig stays where it is if it would cross another in its place, and that place is left empty. A twig that can move out of the way does so, and where only one of two can have its place, the lower number does.
+- The new twig is laid last, and always takes its place. If it crosses spare twigs there, they're no longer spare.
 
 Sharing:
 
@@ -67,6 +77,7 @@ Sharing:
 
 - A hole that's wider than the egg by under 0.4% may pass as safe.
 - On a phone, a pixel of the Length slider is about two units, so a finger may not find every value. Keys do.
+- Only a crossing keeps a twig from its place in the row, so it can land exactly on one that didn't move. While a twig lies across the whole door, for one, no new twig is spare, and they all land at x = 466.
 - A browser that's killed may lose its latest saves.
 - If a save has two readable nests under one puzzle's name, nothing says which is its own, and the later one opens.
 
