@@ -1,0 +1,118 @@
+import random
+import ./design { Design }
+import ./layouts { own_starting_nest, starting_twig }
+import ./samples { across, down, weave_among, woven }
+import ./trial { grips }
+import ./twig { Bend, Length }
+import ./vector { Vector }
+
+fn middles(nest: Nest) -> List<Int> { nest.twigs.map(twig => twig.pose.x) }
+
+fn row_of(count: Int) -> List<Int> { List.filled_by(count, at => place_in_row(at, count).x) }
+
+fn bowed(x: Int, y: Int = 0) -> Twig { Twig { ..down(x, y), bend: 120 } }
+
+expect row_of(1) == [466] and row_of(2) == [450, 482]
+expect row_of(6) == middles(own_starting_nest())
+expect row_of(8) == [354, 386, 418, 450, 482, 514, 546, 578]
+expect row_of(9) == [354, 382, 410, 438, 466, 494, 522, 550, 578]
+expect row_of(20) == List.filled_by(20, at => 342 + 13 * at)
+
+test "twigs that lie across one another's places all move at once" {
+  var nest = woven([down(484), down(448)].map(twig => twig.turned(5)))
+  line_up(edit nest)
+  expect nest.twigs.map(twig => twig.pose) == [450, 482].map(x => Pose { x, y: 0, heading: 90 })
+}
+
+test "a spare twig stays if its place is across the nest, and that place is left empty" {
+  var nest = woven([across(0, x: 240), down(560), down(575), down(590)])
+  line_up(edit nest)
+  expect middles(nest) == [240, 560, 466, 498] and nest.crossings().is_empty()
+}
+
+test "a spare twig stays if its place is across one that has to stay" {
+  stuck = across(100, x: 480, length: 100)
+  var nest = woven([across(0, x: 240), stuck, down(575), down(590, length: 100)])
+  line_up(edit nest)
+  expect middles(nest) == [240, 480, 575, 498] and nest.crossings().is_empty()
+}
+
+test "of two twigs that would cross in their places, the first takes its own" {
+  var nest = woven([down(320), bowed(590)])
+  line_up(edit nest)
+  expect middles(nest) == [450, 590] and nest.crossings().is_empty()
+}
+
+test "a new twig takes its place even across spare twigs, and lies on top of them" {
+  var nest = woven([down(320)])
+  add_to_row(edit nest, bowed(0))
+  expect middles(nest) == [450, 482]
+  expect nest.weave()[1].map(pass => (pass.other, pass.is_over)) == [(0, true), (0, true)]
+}
+
+test "twenty twigs of any one shape stay within the walls, and make a row unless they curl back" (
+  length: Length,
+  bend: Bend,
+) {
+  var nest = Nest([], [])
+  for _ in 0..20 {
+    add_to_row(edit nest, Twig { ..starting_twig, length, bend })
+  }
+
+  if bend <= 180 {
+    expect middles(nest) == row_of(20) and nest.crossings().is_empty()
+  }
+
+  expect Design { nest, ring: 60 }.is_within_limits()
+  for twig in nest.twigs {
+    (low, high) = twig.bounds()
+    expect twig.pose.x > 300 and high.x < 600.0 and low.y > -290.0 and high.y < 290.0
+    expect twig.length == length and twig.bend == bend
+  }
+}
+
+// Up to seven twigs on or near the door, most of which are spare and in one another's way.
+fn untidy_door(seed: u32) -> Nest {
+  var rng = random.new(seed), twigs = List<Twig>()
+  for _ in 0..rng.below(30) {
+    shape = Twig { ..starting_twig, length: 100 + rng.below(300), bend: 5 + rng.below(196) }
+    middle = Vector { x: F64(220 + rng.below(380)), y: F64(rng.below(500) - 250) }
+    more = twigs + [shape.placed(middle, rng.below(360))]
+    if more.size <= 7 and (Nest(more, []).crossings().is_empty() or rng.chance(0.05)) {
+      twigs = more
+    }
+  }
+
+  woven(twigs)
+}
+
+// Tries every choice of spare twigs to move, as the ticket words it. Of those that leave the weave
+// alone, it takes the one that moves the first twig if any does, then the second, and so on.
+fn by_trying_all(nest: Nest, newcomers: Int) -> List<Twig> {
+  row = nest.twigs.filter(twig => grips(nest)[twig.id] == :spare)
+  count = row.size + newcomers
+  apart = min(32.0, (260.0 / F64(count)).floor())
+  for choice in reverse 0..1 << row.size {
+    var twigs = copy nest.twigs
+    for at, twig in row {
+      x = (466.0 + apart * (F64(at) - F64(count - 1) / 2.0)).floor().to_int_clamped()
+      if (choice >> (row.size - 1 - at)) & 1 == 1 {
+        twigs[twig.id].pose = Pose { x, y: 0, heading: 90 }
+      }
+    }
+
+    if Nest.with_grains(twigs, nest.raised.keys()).weave() == nest.weave() { return twigs }
+  }
+
+  panic("moving none leaves the weave alone")
+}
+
+test "lining up goes as far as trying every choice does, and changes no crossing" (seed: u32) {
+  before = untidy_door(seed)
+  var lined = copy before, larger = copy before
+  line_up(edit lined)
+  expect lined.twigs == by_trying_all(before, 0) and lined.weave() == before.weave()
+  add_to_row(edit larger, starting_twig)
+  expect larger.twigs[..before.twigs.size] == by_trying_all(before, 1)
+  expect weave_among(larger, before.twigs) == weave_among(before, before.twigs)
+}
