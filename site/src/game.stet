@@ -3,10 +3,11 @@ import extra/undo { History }
 import ./crossing { Pair }
 import ./design { Design, most_twigs }
 import ./gesture { Gesture, target_at }
-import ./layouts { landed, starting_twig }
+import ./layouts { starting_twig }
 import ./lifting
 import ./place { Place }
 import ./progress { Draft }
+import ./row { add_to_row, line_up }
 import ./sharing
 import ./slider { Setting, Slider }
 import ./sound
@@ -130,7 +131,7 @@ pub fn nudge(by: Vector, degrees: Int) {
 pub fn add_twig() {
   if not @can_add { return }
   shape = if @chosen is some(id) { @settled.twigs[id] } else { starting_twig }
-  change(it => it.nest.add(landed(shape, it.nest.twigs)))
+  change(it => add_to_row(edit it.nest, shape))
   added = @settled.twigs.size - 1
   choose(added)
   sound.clatter(added)
@@ -138,7 +139,10 @@ pub fn add_twig() {
 
 pub fn remove_twig() {
   twig = @chosen else return
-  change(it => it.nest.remove(twig))
+  change(it => {
+    it.nest.remove(twig)
+    line_up(edit it.nest)
+  })
 }
 
 pub fn reading(slider: Slider) -> Int? { slider.reading(@adjusted, @chosen) }

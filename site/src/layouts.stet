@@ -99,18 +99,6 @@ fn on_the_door(shape: Twig, count: Int) -> List<Twig> {
   List.filled_by(count, at => Twig { ..shape, pose: Pose { ..upright, x: first + spacing * at } })
 }
 
-// A twig of this shape that's wholly on the door, as far to one side of the others as it can be.
-// The deepest shape leaves a hundred places to choose from, so it's never on another twig.
-pub fn landed(shape: Twig, others: [Twig]) -> Twig {
-  (corner, _) = Twig { ..shape, pose: upright }.bounds()
-  (first, last) = (hinge + (-corner.x).to_int_clamped() + 1, door_edge - 6)
-  x = List
-      .filled_by(last - first + 1, step => first + step)
-      .max_by(at => others.map(other => (other.pose.x - at).abs()).min() else 0)
-    else panic("every shape fits on the door")
-  Twig { ..shape, pose: Pose { ..upright, x } }
-}
-
 // Where to lay twigs from the door.
 pub fn answer_poses(level: Level) -> List<Pose> {
   poses: List<(Int, Int, Int)> = match level {

@@ -1,7 +1,6 @@
 import ./award { award_for }
 import ./samples { weave_in }
 import ./trial { Trial, spare_twigs }
-import ./twig { Bend, Length }
 
 test "each level starts as it's written, with its other twigs spare, and isn't yet solved" {
   level = each(Level.all)
@@ -32,21 +31,4 @@ test "the second level forgives a twig that's only roughly in place" {
   nest.move(5, Pose { x: each(-40, 40), y: each(-40, 40), heading: each(0, 50, 205) })
   nest.flip(crossings_along(nest.crossings(), 5).filter(found => found.pair.has(1))[0].pair)
   expect Trial.of(nest, F64(Level.missing.ring)).egg_test.verdict == :safe
-}
-
-test "twenty twigs of any one shape land wholly on the door, each in its own place" (
-  length: Length,
-  bend: Bend,
-) {
-  var nest = Nest([], [])
-  for _ in 0..20 {
-    nest.add(landed(Twig { ..starting_twig, length, bend }, nest.twigs))
-  }
-
-  expect Set.of(nest.twigs.map(twig => twig.pose)).size == 20
-  for twig in nest.twigs {
-    (low, high) = twig.bounds()
-    expect low.x > 299.5 and high.x < 600.0 and low.y > -290.0 and high.y < 290.0
-    expect twig.length == length and twig.bend == bend
-  }
 }

@@ -168,7 +168,7 @@ fn address_in(link: Str) -> Text {
   link[link.find_bytes("/#") else panic("it has no fragment")..]
 }
 
-fn copy_link(tab: BrowserTab) -> Text {
+pub fn copy_link(tab: BrowserTab) -> Text {
   tab.click("Copy link")
   link = tab.copied() else panic("nothing was copied")
   expect link.starts_with("http") and tab.is_visible("Link copied.")

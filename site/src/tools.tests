@@ -1,9 +1,12 @@
 import test_tabs { BrowserTab, css, open_tab }
 import ./design { Design }
+import ./link { fragment_for }
 import ./player {
-  choose, click_at, go_to_own, grips_drawn, lift, open_level, open_own, passes_of, report, shape_of,
+  choose, click_at, drag, go_to_own, grips_drawn, lift, open_level, open_own, passes_of, report,
+  shape_of,
 }
 import ./samples { own_basket, starting_twigs, woven }
+import ./sharing { copy_link }
 
 with test_tabs
 
@@ -77,7 +80,7 @@ test "three twigs through one point stay in order when another is removed, and a
 }
 
 test "a new twig lies on top of whatever is across the door" {
-  tab = open_own(Design { nest: woven(starting_twigs([(400, -50, 0), (400, 50, 0)])), ring: 60 })
+  tab = open_own(Design { nest: woven(starting_twigs([(300, -50, 0), (300, 50, 0)])), ring: 60 })
   tab.click("Add a twig")
   expect passes_of(tab, 3) == ["over twig 1", "over twig 2"]
 }
@@ -108,9 +111,128 @@ test "adding a twig puts a lift down" {
 
 test "the keyboard reaches the tools from any twig, which stays chosen" {
   tab = open_fresh()
+  drag(tab, (450.0, 0.0), (0.0, 0.0))  // Off the door, it won't be lined up.
   third = shape_of(tab, 2)
   tab.press_in("Twig 2, spare", each("t", "enter"))
   expect tab.is_focused("Add a twig") and tab.is_visible("Twig 2 is spare")
   for key in ["tab", "enter"] { tab.press(key) }
-  expect grips_drawn(tab) == [0, 0, 0, 5] and shape_of(tab, 1) == third
+  expect grips_drawn(tab) == [0, 0, 1, 4] and shape_of(tab, 1) == third
+}
+
+// Just these twigs are drawn, in the starting shape. Their ends may be out by a twig's offset.
+fn expect_twigs(tab: BrowserTab, poses: [(Int, Int, Int)]) {
+  expect grips_drawn(tab).sum() == poses.size
+  for id, twig in starting_twigs(poses) {
+    drawn = shape_of(tab, id).split(' ').list().filter_map(word => word.to_float())
+    (butt, tip) = (twig.arc().butt(), twig.arc().tip())
+    expect drawn[0].is_near(butt.x, 0.2) and drawn[1].is_near(butt.y, 0.2)
+    expect drawn[drawn.size - 2].is_near(tip.x, 0.2) and drawn[drawn.size - 1].is_near(tip.y, 0.2)
+  }
+}
+
+fn upright(middles: [Int]) -> List<(Int, Int, Int)> { middles.map(x => (x, 0, 90)) }
+
+fn link_to(poses: [(Int, Int, Int)]) -> Text {
+  "/#{fragment_for(Design { nest: woven(starting_twigs(poses)), ring: 60 })}"
+}
+
+const starting_row = upright([386, 418, 450, 482, 514, 546])
+
+test "a new twig joins the end of the row, in one step for Undo and Redo" {
+  tab = open_fresh()
+  row_of_seven = upright([370, 402, 434, 466, 498, 530, 562])
+  expect_twigs(tab, starting_row)
+  tab.click("Add a twig")
+  expect_twigs(tab, row_of_seven)
+  expect tab.is_visible("Twig 7 is spare")
+  tab.click("Undo")
+  expect_twigs(tab, starting_row)
+  expect tab.is_disabled("Undo")
+  tab.click("Redo")
+  expect_twigs(tab, row_of_seven)
+}
+
+test "a long row closes up, and is the same after a reload or in a link" {
+  set_time_limit(120s)
+  tab = open_fresh()
+  for _ in 0..3 { tab.click("Add a twig") }
+  expect_twigs(tab, upright([354, 382, 410, 438, 466, 494, 522, 550, 578]))
+  for _ in 0..11 { tab.click("Add a twig") }
+  row_of_twenty = upright(List.filled_by(20, at => 342 + 13 * at))
+  expect_twigs(tab, row_of_twenty)
+  expect grips_drawn(tab) == [0, 0, 0, 20]
+  expect_twigs(open_tab(copy_link(tab), browser: "friend"), row_of_twenty)
+  tab.reload()
+  expect_twigs(tab, row_of_twenty)
+}
+
+test "Remove leaves no gap in the row" {
+  tab = open_fresh()
+  choose(tab, 3)
+  tab.click("Remove")
+  expect_twigs(tab, upright([402, 434, 466, 498, 530]))
+  for _ in 0..4 {
+    choose(tab, 1)
+    tab.click("Remove")
+  }
+
+  expect_twigs(tab, upright([466]))
+}
+
+test "a drag leaves a gap, and the next Add closes it without the dragged twig" {
+  tab = open_fresh()
+  drag(tab, (418.0, 0.0), (0.0, 0.0))
+  expect_twigs(tab, upright([386, 0, 450, 482, 514, 546]))
+  tab.click("Add a twig")
+  expect_twigs(tab, upright([386, 0, 418, 450, 482, 514, 546]))
+}
+
+test "a basket takes no part in the row" {
+  tab = open_own(own_basket())
+  basket = [(-60, 0, 90), (0, 0, 90), (60, 0, 90), (0, -60, 0), (0, 0, 0), (0, 60, 0)]
+  for _ in 0..2 { tab.click("Add a twig") }
+  expect_twigs(tab, basket + upright([450, 482]))
+  expect grips_drawn(tab) == [6, 0, 0, 2]
+}
+
+test "a link's twigs lie as they were sent until an Add, and Undo puts them back" {
+  sent = [(520, 20, 90), (400, -30, 100)]
+  tab = open_tab(link_to(sent))
+  expect_twigs(tab, sent)
+  tab.click("Add a twig")
+  expect_twigs(tab, upright([434, 466, 498]))
+  tab.click("Undo")
+  expect_twigs(tab, sent)
+}
+
+test "a twig that Remove sets free joins the row, and one Undo weaves it back in" {
+  sent = [(560, 20, 90), (360, 0, 90), (250, 0, 0)]
+  tab = open_tab(link_to(sent))
+  choose(tab, 3)
+  tab.click("Remove")
+  expect_twigs(tab, upright([450, 482]))
+  tab.click("Undo")
+  expect_twigs(tab, sent)
+  expect passes_of(tab, 2) == ["over twig 3"] and tab.is_disabled("Undo")
+}
+
+test "a spare twig isn't lined up across a twig that reaches onto the door" {
+  tab = open_tab(link_to([(230, 0, 0), (560, 0, 90), (580, 0, 90)]))
+  tab.click("Add a twig")
+  expect_twigs(tab, [(230, 0, 0), (560, 0, 90), (466, 0, 90), (498, 0, 90)])
+  expect grips_drawn(tab) == [0, 0, 1, 3]
+}
+
+test "keys, sliders, a lift, keeping a link and a reload line nothing up" {
+  tab = open_tab(link_to([(520, 20, 90), (400, -30, 100)]))
+  tab.set_frame_rate(10)
+  tab.press_in("Twig 1, spare", "right")
+  for slider in ["Length", "Bend", "Ring"] {
+    for key in ["left", "right"] { tab.press_in(slider, key) }
+  }
+
+  lift(tab)
+  tab.click("Keep as my own")
+  tab.reload()
+  expect_twigs(tab, [(530, 20, 90), (400, -30, 100)])
 }
