@@ -55,7 +55,7 @@ test "the rules open and close, and keys don't reach the nest behind them" {
   tab.click("How to play")
   expect tab.has_text(css("dialog"), "Turn left")
   for topic in ["one piece", "arrowhead", "is spare"] { expect tab.has_text(css("dialog"), topic) }
-  for tool in ["Add a twig", "Copy link", "Keep as my own"] {
+  for tool in ["Add a twig", "line up on the door", "Copy link", "Keep as my own"] {
     expect tab.has_text(css("dialog"), tool)
   }
 

@@ -44,6 +44,10 @@ pub view Help() {
         "The last tab has no puzzle, hint or award. Add a twig, up to 20, and it copies the chosen one's shape. Remove takes the chosen twig out, Length and Bend reshape it, and Ring sets how much the mat has to cover."
       </p>
       <p>
+        <strong>"A neat row. "</strong>
+        "Whenever you add or remove a twig, the spare ones line up on the door in number order, with a new twig last. One that would cross another there stays where it is."
+      </p>
+      <p>
         <strong>"Share. "</strong>
         "Copy link puts the whole nest in a link. Whoever opens it can lift it, change it and send their version back, but none of that is saved, and Start over or a reload gives the link's nest again."
       </p>
