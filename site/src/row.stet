@@ -1,8 +1,8 @@
 // The row that the spare twigs make on the door, whenever a twig is added or removed.
 import ./crossing { Pair }
 import ./nest { Nest }
-import ./trial { spare_twigs }
-import ./twig { Pose, Twig }
+import ./trial { is_spare, spare_twigs }
+import ./twig { Pose, Twig, hinge }
 
 const center = 466
 const widest_gap = 32
@@ -11,6 +11,7 @@ const room = 260
 // Places are counted from 0, at the hinge.
 fn place_in_row(at: Int, count: Int) -> Pose {
   require 0 <= at < count
+  claim result.x > hinge and result.is_in_the_mailbox()
 
   gap = min(widest_gap, room / count)
   Pose { x: (2 * center - gap * (count - 1)) / 2 + gap * at, y: 0, heading: 90 }
@@ -18,17 +19,81 @@ fn place_in_row(at: Int, count: Int) -> Pose {
 
 // Lines the spare twigs up, and then lays a twig of this shape at the end of their row.
 pub fn add_to_row(edit nest: Nest, shape: Twig) {
+  spec added = (old nest).twigs.size
+  spec in_row = spare_twigs(old nest).size + 1
+  claim nest.twigs.size == added + 1 and moves_only_spare_twigs(old nest, nest, in_row)
+  claim nest.twigs[added].pose == place_in_row(in_row - 1, in_row)
+  claim nest.twigs[added].length == shape.length and nest.twigs[added].bend == shape.bend
+  claim nest.differs_only_at(old nest, added)
+
   count = spare_twigs(nest).size + 1
   nest = Row.of(nest, count).neatest()
   nest.add(Twig { ..shape, pose: place_in_row(count - 1, count) })
 }
 
-pub fn line_up(edit nest: Nest) { nest = Row.of(nest, spare_twigs(nest).size).neatest() }
+pub fn line_up(edit nest: Nest) {
+  claim nest.twigs.size == (old nest).twigs.size
+  claim moves_only_spare_twigs(old nest, nest, spare_twigs(old nest).size)
+  claim is_woven_alike(old nest, nest)
+
+  // So it never costs the player a spare twig.
+  claim every twig: Int { is_spare(nest, twig) == is_spare(old nest, twig) }
+
+  nest = Row.of(nest, spare_twigs(nest).size).neatest()
+}
+
+// Each twig is as it was, unless it was spare and has gone to its own place in a row of `count`.
+spec fn moves_only_spare_twigs(before: Nest, after: Nest, count: Int) -> Bool {
+  every id, twig in before.twigs {
+    after.twigs[id] == twig
+      or (is_spare(before, id)
+        and spare_twigs(before).find(id) is some(at)
+        and after.twigs[id] == Twig { ..twig, pose: place_in_row(at, count) })
+  }
+}
+
+spec fn is_woven_alike(before: Nest, after: Nest) -> Bool {
+  every pair: Pair {
+    after.has_crossing(pair) == before.has_crossing(pair) and after.top(pair) == before.top(pair)
+  }
+}
 
 // `wanted` has each twig as it would lie if nothing were in the way.
-data Row { nest: Nest, spare: List<Int>, wanted: List<Twig> }
+type Row { nest: Nest, spare: List<Int>, wanted: List<Twig> }
+  claim every twig: Int { @spare.has(twig) == is_spare(@nest, twig) }
+  claim @wanted.size == @nest.twigs.size
+  claim every id, twig in @wanted {
+    twig.id == id and (@spare.has(id) or twig == @nest.twigs[id])
+  }
+
+spec fn Row.twig_after(self, movers: Set<Int>, id: Int) -> Twig {
+  if movers.has(id) { @wanted[id] } else { @nest.twigs[id] }
+}
+
+// Once these twigs have moved, there's a crossing here that a spare twig is part of.
+spec fn Row.is_tangled(self, movers: Set<Int>, pair: Pair) -> Bool {
+  0 <= pair.first < @wanted.size
+    and 0 <= pair.second < @wanted.size
+    and (@spare.has(pair.first) or @spare.has(pair.second))
+    and @twig_after(movers, pair.first).arc().crossed_by(@twig_after(movers, pair.second).arc())
+      is not none
+}
+
+spec fn Row.can_move(self, movers: Set<Int>) -> Bool {
+  every pair: Pair { not @is_tangled(movers, pair) }
+}
+
+spec fn includes(larger: Set<Int>, smaller: Set<Int>) -> Bool {
+  every twig: Int {
+    if smaller.has(twig) { larger.has(twig) }
+  }
+}
 
 fn Row.of(take nest: Nest, count: Int) -> Row {
+  claim every id, twig in result.wanted {
+    if result.spare.find(id) is some(at) { twig.pose == place_in_row(at, count) }
+  }
+
   spare = spare_twigs(nest)
   wanted = nest.twigs.map(twig => {
     if spare.find(twig.id) is some(at) {
@@ -41,21 +106,64 @@ fn Row.of(take nest: Nest, count: Int) -> Row {
   Row { nest, spare, wanted }
 }
 
-// Each spare twig in turn takes its place, unless that would leave a new crossing.
 fn Row.neatest(self) -> Nest {
+  claim is_woven_alike(@nest, result)
+  claim if @movers() returns group {
+    every id, twig in result.twigs { twig == @twig_after(group, id) }
+  }
+
+  @after_moving(@movers())
+}
+
+// Each spare twig in turn takes its place, unless that would leave a new crossing.
+fn Row.movers(self) -> Set<Int> {
+  claim @can_move(result)
+
+  // No twig that stays could go to its place too, whichever others went with it.
+  claim every group: Set<Int> {
+    if @can_move(group) and includes(group, result) {
+      every twig in @spare { group.has(twig) == result.has(twig) }
+    }
+  }
+
   var movers = Set<Int>()
-  for twig in @spare {
+  for at, twig in @spare {
+    invariant @can_move(movers)
+    invariant every group: Set<Int> {
+      if @can_move(group) and includes(group, movers) {
+        every tried in @spare[..at] { group.has(tried) == movers.has(tried) }
+      }
+    }
+
     if @make_way(copy movers, twig) is some(more) { movers = more }
   }
 
-  @after_moving(movers)
+  movers
 }
 
 // Adds a twig to the movers, with any that have to move out of its way, or out of theirs. This is
 // none if two of them would still cross.
 fn Row.make_way(self, take movers: Set<Int>, twig: Int) -> Set<Int>? {
+  claim if result is some(more) {
+    @can_move(more) and includes(more, old movers) and more.has(twig)
+  }
+
+  claim every group: Set<Int> {
+    if @can_move(group) and includes(group, old movers) and group.has(twig) { result is not none }
+  }
+
+  claim terminates
+
   movers.add(twig)
   loop {
+    decreases @wanted.count(other => not movers.has(other.id))
+    invariant includes(movers, old movers) and movers.has(twig)
+    invariant every group: Set<Int> {
+      if @can_move(group) and includes(group, old movers) and group.has(twig) {
+        includes(group, movers)
+      }
+    }
+
     pair = @new_crossing(movers) else return movers
     if movers.has(pair.first) and movers.has(pair.second) { return none }
     movers.add(pair.first)
@@ -64,11 +172,17 @@ fn Row.make_way(self, take movers: Set<Int>, twig: Int) -> Set<Int>? {
 }
 
 fn Row.new_crossing(self, movers: Set<Int>) -> Pair? {
+  claim if result is some(pair) { @is_tangled(movers, pair) } else { @can_move(movers) }
+
   pairs = @after_moving(movers).crossings().map(found => found.pair)
   pairs.first_where(pair => @spare.has(pair.first) or @spare.has(pair.second))
 }
 
 fn Row.after_moving(self, movers: Set<Int>) -> Nest {
+  claim result.twigs.size == @wanted.size
+  claim every id, twig in result.twigs { twig == @twig_after(movers, id) }
+  claim every pair: Pair { result.top(pair) == @nest.top(pair) }
+
   twigs = @nest.twigs.map(twig => if movers.has(twig.id) { @wanted[twig.id] } else { twig })
   Nest.with_grains(twigs, @nest.raised.keys())
 }
