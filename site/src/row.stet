@@ -129,6 +129,8 @@ fn Row.movers(self) -> Set<Int> {
   var movers = Set<Int>()
   for at, twig in @spare {
     invariant @can_move(movers)
+
+    // A twig that's refused stays refused, whichever others move later, so one pass is enough.
     invariant every group: Set<Int> {
       if @can_move(group) and includes(group, movers) {
         every tried in @spare[..at] { group.has(tried) == movers.has(tried) }
