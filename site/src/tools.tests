@@ -7,6 +7,7 @@ import ./player {
 }
 import ./samples { own_basket, starting_twigs, woven }
 import ./sharing { copy_link }
+import ./twig
 
 with test_tabs
 
@@ -235,4 +236,28 @@ test "keys, sliders, a lift, keeping a link and a reload line nothing up" {
   tab.click("Keep as my own")
   tab.reload()
   expect_twigs(tab, [(530, 20, 90), (400, -30, 100)])
+}
+
+// Each of eighteen spare twigs lies across the next one's place, and the first twig of all reaches
+// over the first place, or stops just short of it.
+fn logjam(reach: Int) -> Design {
+  tilted = List.filled_by(18, at => samples.down(362 + 13 * at, length: 200).turned(2))
+  Design { nest: woven([samples.across(0, x: reach - 50, length: 100)] + tilted), ring: 60 }
+}
+
+test "the longest chain of twigs in one another's way moves whole, or not at all" {
+  is_jammed = each(true, false)
+  design = logjam(if is_jammed { 350 } else { 345 })
+  tab = open_own(design)
+  tab.click("Add a twig")
+  twigs = (link.design_in(copy_link(tab)[2..]) else panic("it's a link")).nest.twigs
+  expect twigs[0] == design.nest.twigs[0] and twigs[19].pose.x == 583
+  for id in 1..19 {
+    expect twigs[id].pose
+      == if is_jammed {
+        design.nest.twigs[id].pose
+      } else {
+        twig.Pose { x: 336 + 13 * id, y: 0, heading: 90 }
+      }
+  }
 }
