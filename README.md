@@ -62,7 +62,7 @@ The row of spare twigs:
 - **Add a twig** and **Remove** line the spare twigs up on the door, in your own nest or a shared one. That's part of the same step for Undo, Redo, saving and links. Nothing else lines them up.
 - The row is the twigs that are spare before an Add, and then the new one, or those that are spare after a Remove. It runs in number order from the hinge, and each twig lies at heading 90 and y = 0, with its own length and bend.
 - In a row of n, the middles are 32 apart, or 260 ÷ n rounded down if that's less. It's centered on x = 466, and a half is rounded down.
-- Lining up makes no crossing, since that would change how the other twigs cross. So a spare twig stays where it is if it would cross another in its place, and that place is left empty. A twig that can move out of the way does so, and where only one of two can have its place, the lower number does.
+- Lining up makes no crossing, since an Add or a Remove never changes how the other twigs cross. So a spare twig stays where it is if it would cross another in its place, not counting the new twig, and the row keeps that place for it. A twig that can move out of the way does so, and where only one of two can have its place, the lower number does.
 - The new twig is laid last, and always takes its place. If it crosses spare twigs there, they're no longer spare.
 
 Sharing:
@@ -87,7 +87,8 @@ These hold for every nest. They take the geometry's word for whether and where t
 
 - **Crossings.** Each is listed just once, and both of its twigs meet it, in order along them. One goes over and the other under, and a flip changes that crossing and nothing else (crossing.stet, nest.stet).
 - **Moves.** A move or a drag changes only one twig's pose, and flips no crossing that's still there. A moved or dragged twig lies on top at its new ones, and a click moves nothing (nest.stet, gesture.stet). That a drag follows the pointer is only tested.
-- **Adding, removing and reshaping.** The other twigs lie exactly where they did, so they have the same crossings, with the same twig on top at each. A new or reshaped twig keeps the crossings that it still has, and lies on top at new ones. A slider gives the value that it's set to, and changes nothing if that's where it began (nest.stet, slider.stet). That the others' crossings are then listed in the same order, where a new twig lands, and how a wall pushes a twig in are only tested.
+- **Adding, removing and reshaping.** Apart from lining up, the other twigs lie exactly where they did, so they have the same crossings, with the same twig on top at each. A new or reshaped twig keeps the crossings that it still has, and lies on top at new ones. A slider gives the value that it's set to, and changes nothing if that's where it began (nest.stet, slider.stet). That the others' crossings are then listed in the same order, and how a wall pushes a twig in, are only tested.
+- **The row.** Lining up moves only spare twigs, each to its own place and with its own shape. It makes no crossing, undoes none and flips none. A new twig takes the last place. No twig that stays could take its place too without making a crossing, whichever others that stayed went with it (row.stet). That the places are the ones given above, that the lower number wins, that just Add and Remove line twigs up, and that one Undo puts them back are only tested.
 - **Survivors.** Every survivor is held by survivors, and no twig falls that belongs to any group that holds itself together. Any order of checking leaves the same twigs (holding.stet).
 - **Falls.** Each twig survives, falls once or is spare, and only one of those. As it falls, the twigs that haven't yet fallen don't hold it. It's spare just when its middle is past the hinge and it crosses nothing (trial.stet).
 - **Grips.** On the floor, a twig is called held just when it would survive, and loose just when it isn't spare and all the twigs together don't hold it (trial.stet).
@@ -99,7 +100,7 @@ These hold for every nest. They take the geometry's word for whether and where t
 - **Shared nests.** A nest is only ever saved under the place that the player is at, and an award under the puzzle that they're in. Saving under a shared nest changes nothing, and saving your own changes no puzzle's nest or award, nor the reverse (progress.stet). That opening and leaving a link lose nothing is only tested.
 - **Changing a lifted nest.** The five functions that change or replace the nest or its ring each call `put_down`, which clears the lift that's shown (game.stet, lifting.stet). This rests on Stet's experimental model of a page, and wouldn't cover a sixth. The tested claims below would, once a test ran it during a lift.
 
-Working out a lift, the twigs' grips and the place where an egg falls **always ends, and never panics,** unless memory runs out. The two searches in egg.stet end because they count their rounds, and it's only tested that they have enough. The claims on moves, tools, awards, saving and links are for calls that return, and nothing proves that the views and handlers can't panic.
+Working out a lift, the twigs' grips and the place where an egg falls **always ends, and never panics,** unless memory runs out. The two searches in egg.stet end because they count their rounds, and it's only tested that they have enough. The claims on moves, tools, the row, awards, saving and links are for calls that return, and nothing proves that the views and handlers can't panic.
 
 ## What's checked at run time
 
@@ -113,6 +114,7 @@ A twig's length, bend and pose are in range, a crossing has two different twigs,
   - a model that has no outlines, and asks all over the mailbox whether twigs surround an egg, and all round a covered ring whether they surround that
   - holes that are built just wider and just narrower than the egg.
 - **The marks on ends,** against cases worked by hand, and on random nests against creeping on from each end in tiny steps.
+- **The row,** against cases worked by hand, and on random doors against trying every choice of twigs to move.
 - **The puzzles:** each starts unsolved, and has an answer that earns its feather.
 - **The lift that's shown.** After every event in every page test, two tested claims in lifting.stet check that its result and award are those of the nest and level as they are now, and that its twigs fall in order, before the egg is tried.
 - **Runs of keys.** A tested claim in game.stet checks, after the same events, that a run ends when its twig is let go.
@@ -129,7 +131,7 @@ It's all in site/src, with each file's tests and styles beside it.
 | Part | Files |
 |-|-|
 | Geometry | vector, arc, twig, crossing, outline, mesh, short_ends |
-| Rules | holding, nest, pieces, egg, trial, gesture, design, slider |
+| Rules | holding, nest, pieces, egg, trial, gesture, design, slider, row |
 | Puzzles | level, layouts, award, hint, words |
 | Writing a nest down | plan, link |
 | State | game, place, lifting, progress, sharing, keys, camera, sound |
