@@ -83,24 +83,36 @@ Sharing:
 
 ## What's proved
 
-These hold for every nest. They take the geometry's word for whether and where two twigs cross, what the holes' outlines are, and how much room there is at a point. That's only tested.
+These rules are proved for every nest, with two gaps that they all share:
+
+- **The geometry is only tested.** The proofs take its word for whether and where two twigs cross, what the holes' outlines are, and how much room there is at a point.
+- **The page's use of the rules is only tested,** unless a line below says otherwise. Each proof is about the function that works out a rule. It doesn't show that a button or key calls that function with the right nest, or that the answer is what's drawn, saved or copied.
+
+Weaving:
 
 - **Crossings.** Each is listed just once, and both of its twigs meet it, in order along them. One goes over and the other under, and a flip changes that crossing and nothing else (crossing.stet, nest.stet).
-- **Moves.** A move or a drag changes only one twig's pose, and flips no crossing that's still there. A moved or dragged twig lies on top at its new ones, and a click moves nothing (nest.stet, gesture.stet). That a drag follows the pointer is only tested.
-- **Adding, removing and reshaping.** Apart from lining up, the other twigs lie exactly where they did, so they have the same crossings, with the same twig on top at each. A new or reshaped twig keeps the crossings that it still has, and lies on top at new ones. A slider gives the value that it's set to, and changes nothing if that's where it began (nest.stet, slider.stet). That the others' crossings are then listed in the same order, and how a wall pushes a twig in, are only tested.
-- **The row.** Lining up moves only spare twigs, each to its own place and with its own shape. It makes no crossing, undoes none and flips none. A new twig takes the last place. No twig that stays could take its place too without making a crossing, whichever others that stayed went with it (row.stet). That the places are the ones given above, that the lower number wins, that just Add and Remove line twigs up, and that one Undo puts them back are only tested.
-- **Survivors.** Every survivor is held by survivors, and no twig falls that belongs to any group that holds itself together. Any order of checking leaves the same twigs (holding.stet).
-- **Falls.** Each twig survives, falls once or is spare, and only one of those. As it falls, the twigs that haven't yet fallen don't hold it. It's spare just when its middle is past the hinge and it crosses nothing (trial.stet).
-- **Grips.** On the floor, a twig is called held just when it would survive, and loose just when it isn't spare and all the twigs together don't hold it (trial.stet).
-- **Pieces.** Every survivor is in a piece, and two are in the same one just when a chain of crossings between survivors joins them. The verdict is that a nest came apart just when it has several pieces, and it counts them (pieces.stet, egg.stet).
-- **The egg test** is given exactly the survivors. It measures every outline that was found round a hole, wherever it is and however large, apart from slivers with an area of up to 1. A hole is only called wide if a point in it was found to have room for the egg. The egg is safe just when there's a mat, it's all one piece, no hole is called wide, and the ring was measured as covered (trial.stet, mesh.stet, egg.stet). That the search finds such a point when there is one is only tested.
-- **Awards.** A nest earns an award just when its egg is safe, and so only if its survivors are all one piece. It earns a feather just when it's also within the level's limit on flips, moves or twigs (award.stet).
-- **Saving.** The poses and crossings that are taken from a nest to be saved give the same nest back (progress.stet). Saving a puzzle's nest, and the one that Start over replaced, changes no other puzzle's and no award. In a damaged save, every readable award is kept unless its puzzle has a better one, every puzzle with a readable nest gets one, and nothing is made up, whatever the other entries hold. Splitting a save into its entries, and the trip through JSON and the browser's storage, are only tested.
-- **Links.** For any nest within the limits, its link isn't refused, and gives the same ring and twigs, with the same twig on top at every crossing (link.stet, plan.stet). The limits are checked on every read of a link or of your own saved nest. That they're the right limits, a link's length, that one that's cut or altered is refused, and the trip through the clipboard and the address are only tested.
-- **Shared nests.** A nest is only ever saved under the place that the player is at, and an award under the puzzle that they're in. Saving under a shared nest changes nothing, and saving your own changes no puzzle's nest or award, nor the reverse (progress.stet). That opening and leaving a link lose nothing is only tested.
-- **Changing a lifted nest.** The five functions that change or replace the nest or its ring each call `put_down`, which clears the lift that's shown (game.stet, lifting.stet). This rests on Stet's experimental model of a page, and wouldn't cover a sixth. The tested claims below would, once a test ran it during a lift.
+- **Moves.** A move or a drag changes only where one twig lies. That twig keeps the crossings that it still has, and lies on top at new ones. A click moves nothing (nest.stet, gesture.stet). Telling a click from a drag, and following the pointer, are only tested.
+- **Adding, removing and reshaping.** Apart from lining up, the other twigs stay exactly where they were, with the same crossings and the same twig on top at each. A new or reshaped twig's crossings go as in a move. A slider sets the value that it's given, and changes nothing if that's where it began (nest.stet, slider.stet). That the others' crossings stay in the same order, and how a wall pushes a twig in, are only tested.
+- **The row.** Lining up moves only spare twigs, each to its own place and with its own shape. It makes no crossing, undoes none and flips none. A new twig then takes the last place, on top of any that it crosses (row.stet). That the spare twigs do line up, as far as they can, is only tested: the search for twigs to move is proved to leave out none that could go too, but Add and Remove aren't proved to use it. Also only tested are the places' numbers and order, that the lower number wins, and that one Undo puts the twigs back.
 
-Working out a lift, the twigs' grips and the place where an egg falls **always ends, and never panics,** unless memory runs out. The two searches in egg.stet end because they count their rounds, and it's only tested that they have enough. The claims on moves, tools, the row, awards, saving and links are for calls that return, and nothing proves that the views and handlers can't panic.
+Lifting:
+
+- **Survivors.** Every survivor is held by survivors, and no twig falls if it's in a group that holds itself together. Any order of checking leaves the same twigs (holding.stet).
+- **Falls.** Each twig survives, falls once or is spare, and only one of those. A twig falls only when those that are left don't hold it. It's spare just when its middle is past the hinge and it crosses nothing (trial.stet).
+- **Held and loose.** Before a lift, a twig is called held just when it would survive. It's called loose just when it isn't spare, and wouldn't be held even if no other twig fell (trial.stet).
+- **Pieces.** Every survivor is in a piece, and two are in the same one just when a chain of crossings between survivors joins them. A nest is said to come apart just when it has several pieces, and their number is right (pieces.stet, egg.stet).
+- **The egg test** uses exactly the survivors. It measures every hole that was found, apart from slivers with an area of up to 1, and calls one wide only if it finds room for the egg there. The egg is safe just when there's a mat in one piece, no hole is called wide, and the ring is measured as covered (trial.stet, mesh.stet, egg.stet). That no wide hole is missed is only tested.
+- **Awards.** A nest earns an award just when its egg is safe, and so only if its survivors are all one piece. It earns a feather just when it's also within the puzzle's limit on flips, moves or twigs (award.stet).
+- **Changing a lifted nest.** The five functions that change the nest or its ring each put down the lift that's shown (game.stet, lifting.stet). A sixth wouldn't be covered. This rests on Stet's experimental model of a page.
+
+Saving and sharing:
+
+- **Saving.** What's written down of a nest gives the same nest back. Writing down a puzzle's nest, or your own, changes no other nest and no award (progress.stet, plan.stet). Choosing which of those to write, and the trip through JSON and the browser's storage, are only tested.
+- **Damaged saves.** Once a save is split into entries, a bad one costs no other. Each puzzle keeps its best readable award, and one of its readable nests if it has any, and nothing is made up (progress.stet). Splitting the save, and rescuing your own nest from it, are only tested.
+- **Links.** The link for any nest within the limits is accepted, and gives the same ring and twigs, with the same twig on top at every crossing (link.stet, plan.stet). The limits are checked whenever a link or your own saved nest is read. That they're the right limits, that a link is short enough, and that a cut or altered one is refused are only tested.
+- **Shared nests.** The page only asks to save a nest or an award for the place that the player is at, and the step that writes a nest down does nothing for a shared one (progress.stet). What comes between those two isn't proved. So it's only tested that a shared nest leaves your saves alone, and that opening or leaving a link loses none of them.
+
+Working out a lift, which twigs are held and where an egg falls **always ends, and never panics,** unless memory runs out. The two searches in egg.stet stop after a set number of rounds, and it's only tested that they have enough. Nothing proves that the rest of the page can't panic or hang, so the rules on moves, tools, the row, awards, saving and links hold for steps that finish.
 
 ## What's checked at run time
 
