@@ -51,3 +51,39 @@ In a scratch copy, I made these slips all at once, and `stet prove` still passed
 - A damaged save loses all its awards.
 - Every lift that reaches the egg earns an award.
 - Copy link always sends a ring of 60.
+
+## 2027-01-08, of 10c7c79 (a second look)
+
+The code hasn't changed since the review above, so its bugs and questions still stand. Sizes are the page's, in pixels.
+
+### What I tried
+
+I played the built page in Chromium, and kept to what that review left out.
+
+- **The nine puzzles:** I played each to its feather, by mouse and keys, and all nine feathers outlasted a reload. I also tried every choice of flips within the limit in nests 1, 4 and 7, on a separate model.
+- **What's drawn:** at 238 crossings in 70 random nests, the pixels showed the right twig on top. At 86 of them, the two twigs crossed twice. Each of 68 clicks flipped its own crossing and no other.
+- **Awkward nests:** 20 twigs in one stack, through one point or round one circle, and long holes about as wide as the egg. Nothing panicked, Show holes took under 0.2 s, and no link was over 700 characters.
+- **Storage:** full or blocked, the page says that it couldn't save, and keeps the work until a reload. Seven odd values in one saved nest, such as `1e999` and 3,000 nested lists, cost nothing else. Another tab's work on a different nest left Undo alone.
+- **Addresses:** links with a query, a subfolder, a text fragment or broken percent signs, and a second bad link after a first.
+- **Keys:** behind How to play, on sliders and switches, after the focused button is disabled, and with Caps Lock.
+- **Screens:** widths from 320 to 2,560, phones on their side, tablets, dark mode, high contrast and reduced motion.
+
+I found no wrong verdict, no panic and no lost work. Both bugs are small.
+
+### Bugs
+
+**1. A short twig spins when a finger drags it by its middle.**
+
+- **Input.** On a 390 by 800 phone, in a fresh Your own nest, press Add a twig and set Length to 100. The twig, at (562, 0, 90), is 52 pixels long. Touch it 6 pixels from its middle, and drag 200 pixels up, toward the floor.
+- **Right answer.** It slides onto the floor. README.md and How to play say that a twig slides by its middle and turns by an end, and the finger is 20 pixels from the nearer end.
+- **What it did.** It stayed on the door and spun to (546, 0, 2). Only about 10 pixels of this twig slide it, which is much less than a fingertip. At Length 120, a touch 12 pixels from the middle does the same.
+
+**2. After Escape cancels a drag of Length, the arrow keys no longer work that slider.**
+
+- **Input.** At 1366 by 650, in a fresh Your own nest, choose twig 1. Drag Length's thumb to the left, letting the pointer stray 25 pixels above the track. Press Escape, and then let go. Choose twig 6, press T, Tab to Length, and press Right five times.
+- **Right answer.** Length is 445, as it is if the drag ends without Escape. The ticket that asked for the sliders (TICKET.md at 7dd26a6) says that each works by keyboard alone, and How to play says that the arrows work a slider.
+- **What it did.** Length stayed at 440, with no sign of why. At 1280 by 620, where it also happens, Left did nothing either, and a newly added twig was stuck too, until I clicked the slider. It didn't happen at 1440 by 790 or 1536 by 730, or when I let go over the track.
+
+### For the owner to decide
+
+1. **Should the hint stop once a nest would earn its feather?** In nest 7, flip the crossings of twigs 2 and 9, 4 and 8, and 2 and 11. That earns the feather, but it isn't the hint's own answer, so Hint still rings a crossing. Flipping that one makes four flips, which is over the limit, though the next hint brings it back to three.
