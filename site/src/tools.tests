@@ -261,3 +261,36 @@ test "the longest chain of twigs in one another's way moves whole, or not at all
       }
   }
 }
+
+test "twigs that are added across a twig on the door each land where they can be seen" {
+  tab = open_fresh()
+  choose(tab, 3)
+  for _ in 0..9 { tab.press("e") }
+  before = upright([386, 418]) + [(377, 0, 180)] + upright([482, 514, 546])
+  expect_twigs(tab, before)
+  for _ in 0..2 { tab.click("Add a twig") }
+  expect_twigs(tab, before + upright([466, 456]))
+}
+
+test "a new twig whose place is taken goes to the nearest free one, and to the right in a tie" {
+  tab = open_tab(link_to([(290, 0, 0)]))
+  for _ in 0..4 { tab.click("Add a twig") }
+  expect_twigs(tab, [(290, 0, 0)] + upright([466, 476, 456, 486]))
+  for number in 2..=5 { expect passes_of(tab, number) == ["over twig 1"] }
+}
+
+test "an Add doesn't line a spare twig up on one that has to stay" {
+  before = [(186, 0, 0)] + upright([418, 450, 482, 514, 546])
+  tab = open_tab(link_to(before))
+  tab.click("Add a twig")
+  expect_twigs(tab, before + upright([556]))
+  expect grips_drawn(tab) == [0, 0, 1, 6] and tab.is_visible("6 spare")
+}
+
+test "a Remove doesn't line a spare twig up on one that has to stay" {
+  rest = [(186, 0, 0)] + upright([418, 450, 482, 514, 546, 578])
+  tab = open_tab(link_to(rest + upright([-100])))
+  choose(tab, 8)
+  tab.click("Remove")
+  expect_twigs(tab, rest)
+}
