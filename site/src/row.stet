@@ -25,6 +25,7 @@ pub fn add_to_row(edit nest: Nest, shape: Twig) {
   claim nest.twigs[added].pose == place_in_row(in_row - 1, in_row)
   claim nest.twigs[added].length == shape.length and nest.twigs[added].bend == shape.bend
   claim nest.differs_only_at(old nest, added)
+  claim hides_no_twig(old nest, nest)
 
   count = spare_twigs(nest).size + 1
   nest = Row.of(nest, count).neatest()
@@ -35,6 +36,7 @@ pub fn line_up(edit nest: Nest) {
   claim nest.twigs.size == (old nest).twigs.size
   claim moves_only_spare_twigs(old nest, nest, spare_twigs(old nest).size)
   claim is_woven_alike(old nest, nest)
+  claim hides_no_twig(old nest, nest)
 
   // So it never costs the player a spare twig.
   claim every twig: Int { is_spare(nest, twig) == is_spare(old nest, twig) }
@@ -49,6 +51,18 @@ spec fn moves_only_spare_twigs(before: Nest, after: Nest, count: Int) -> Bool {
       or (is_spare(before, id)
         and spare_twigs(before).find(id) is some(at)
         and after.twigs[id] == Twig { ..twig, pose: place_in_row(at, count) })
+  }
+}
+
+// A twig that's new, or has moved at all, has its middle at least 10 units from every other's.
+spec fn hides_no_twig(before: Nest, after: Nest) -> Bool {
+  every id, twig in after.twigs {
+    if before.twigs.get(id) != twig {
+      every other_id, other in after.twigs {
+        (x, y) = (twig.pose.x - other.pose.x, twig.pose.y - other.pose.y)
+        other_id == id or x * x + y * y >= 10 * 10
+      }
+    }
   }
 }
 

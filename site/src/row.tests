@@ -50,6 +50,26 @@ test "a new twig takes its place even across spare twigs, and lies on top of the
   expect nest.weave()[1].map(pass => (pass.other, pass.is_over)) == [(0, true), (0, true)]
 }
 
+// Whether this twig's middle is at least 10 units from every other's.
+fn has_own_place(twigs: [Twig], id: Int) -> Bool {
+  middle = twigs[id].pose.middle()
+  twigs.all(other => other.id == id or other.pose.middle().distance_to(middle) >= 10.0)
+}
+
+test "twenty twigs of any one shape each land in a place of their own, whatever is on the door" (
+  seed: u32,
+  length: Length,
+  bend: Bend,
+) {
+  var nest = each(Nest([], []), woven([across(0, x: 400)]), untidy_door(seed))
+  while nest.twigs.size < 20 {
+    add_to_row(edit nest, Twig { ..starting_twig, length, bend })
+    expect has_own_place(nest.twigs, nest.twigs.size - 1)
+  }
+
+  expect Design { nest, ring: 60 }.is_within_limits()
+}
+
 test "twenty twigs of any one shape stay within the walls, and make a row unless they curl back" (
   length: Length,
   bend: Bend,
