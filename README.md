@@ -27,6 +27,7 @@ These must always hold too:
 - A nest earns an award only if its survivors are all one piece.
 - Damage to one saved nest or award never costs the player any other.
 - Adding, removing or reshaping a twig never changes how the others cross one another: which cross, in what order, or which is on top.
+- An Add or a Remove never lays or moves a twig so that its middle ends up less than 10 units from another's.
 - Lining up never moves a twig that isn't spare.
 - One Undo of an Add or a Remove puts every twig back exactly where it lay.
 - A link opens exactly the nest that was copied, so it lifts the same way.
@@ -51,7 +52,7 @@ Beyond the spec:
 Your own nest:
 
 - It starts with six spare twigs, of length 440 and bend 30, and a ring of radius 60. A safe nest gets one egg. It has no hint and earns no award, and the puzzles have none of its tools.
-- **Add a twig,** up to 20, copies the chosen twig's shape or else the starting one. The new twig is last, and is chosen. It lands at the end of the row, on top of any that it crosses.
+- **Add a twig,** up to 20, copies the chosen twig's shape or else the starting one. The new twig is last, and is chosen. It lands at the end of the row, or as near as there's room, on top of any that it crosses.
 - **Remove** takes out the chosen twig, and later twigs move down a number. Nothing is chosen after that, or after an Undo, a Redo or a Start over that changes the number of twigs.
 - **Length** (100 to 560) and **Bend** (5 to 200) keep the chosen twig's middle and heading, unless a wall pushes it in. Its crossings go as in a move. **Ring** is from 40 to 250.
 - A drag of one of those three is one step for Undo, and one that returns to its start changes nothing. A run of keys is one step too, and ends when the slider loses the focus. Using a slider scrolls the whole mailbox into sight.
@@ -62,8 +63,9 @@ The row of spare twigs:
 - **Add a twig** and **Remove** line the spare twigs up on the door, in your own nest or a shared one. That's part of the same step for Undo, Redo, saving and links. Nothing else lines them up.
 - The row is the twigs that are spare before an Add, and then the new one, or those that are spare after a Remove. It runs in number order from the hinge, and each twig lies at heading 90 and y = 0, with its own length and bend.
 - In a row of n, the middles are 32 apart, or 260 ÷ n rounded down if that's less. It's centered on x = 466, and a half is rounded down.
-- Lining up makes no crossing, since an Add or a Remove never changes how the other twigs cross. So a spare twig stays where it is if it would cross another in its place, not counting the new twig, and the row keeps that place for it. A twig that can move out of the way does so, and where only one of two can have its place, the lower number does.
-- The new twig is laid last, and always takes its place. If it crosses spare twigs there, they're no longer spare.
+- A place is taken if another twig's middle ends up less than 10 units from it.
+- Lining up makes no crossing, since an Add or a Remove never changes how the other twigs cross. So a spare twig stays where it is if it would cross another in its place, or if that place is taken, and the row keeps that place for it. The new twig doesn't count for either. A twig that can move out of the way does so, and where only one of two can have its place, the lower number does.
+- The new twig is laid last. If its place is taken, it goes to the nearest whole x, up to 589, that isn't, and a tie goes to the larger x. On a crowded door, that may be past the hinge. It's still at y = 0 and heading 90, and any spare twigs that it crosses are no longer spare.
 
 Sharing:
 
@@ -77,7 +79,6 @@ Sharing:
 
 - A hole that's wider than the egg by under 0.4% may pass as safe.
 - On a phone, a pixel of the Length slider is about two units, so a finger may not find every value. Keys do.
-- Only a crossing keeps a twig from its place in the row, so it can land exactly on one that didn't move. While a twig lies across the whole door, for one, no new twig is spare, and they all land at x = 466.
 - A browser that's killed may lose its latest saves.
 - If a save has two readable nests under one puzzle's name, nothing says which is its own, and the later one opens.
 
@@ -93,7 +94,7 @@ Weaving:
 - **Crossings.** Each is listed just once, and both of its twigs meet it, in order along them. One goes over and the other under, and a flip changes that crossing and nothing else (crossing.stet, nest.stet).
 - **Moves.** A move or a drag changes only where one twig lies. That twig keeps the crossings that it still has, and lies on top at new ones. A click moves nothing (nest.stet, gesture.stet). Telling a click from a drag, and following the pointer, are only tested.
 - **Adding, removing and reshaping.** Apart from lining up, the other twigs stay exactly where they were, with the same crossings and the same twig on top at each. A new or reshaped twig's crossings go as in a move. A slider sets the value that it's given, and changes nothing if that's where it began (nest.stet, slider.stet). That the others' crossings stay in the same order, and how a wall pushes a twig in, are only tested.
-- **The row.** Lining up moves only spare twigs, each to its own place and with its own shape. It makes no crossing, undoes none and flips none. A new twig then takes the last place, on top of any that it crosses (row.stet). That the spare twigs do line up, as far as they can, is only tested: the search for twigs to move is proved to leave out none that could go too, but Add and Remove aren't proved to use it. Also only tested are the places' numbers and order, that the lower number wins, and that one Undo puts the twigs back.
+- **The row.** Lining up moves only spare twigs, each to its own place and with its own shape. It makes no crossing, undoes none and flips none. A new twig then takes the last place, or the nearest that's free, on top of any that it crosses. No twig that's added or moved ends up with its middle less than 10 units from another's (row.stet). That the spare twigs do line up, as far as they can, is only tested: the search for twigs to move is proved to leave out none that could go too, but Add and Remove aren't proved to use it. Also only tested are the places' numbers and order, that a place is free at exactly 10 units, that there's always a free one, that the lower number wins, and that one Undo puts the twigs back.
 
 Lifting:
 

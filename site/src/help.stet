@@ -45,7 +45,7 @@ pub view Help() {
       </p>
       <p>
         <strong>"A neat row. "</strong>
-        "Whenever you add or remove a twig, the spare ones line up on the door in number order, with a new twig last. One that would cross another there stays where it is."
+        "Whenever you add or remove a twig, the spare ones line up on the door in number order, with a new twig last. One that would cross another there, or land on one, stays where it is. If the new twig's place is taken, it goes to the nearest free one."
       </p>
       <p>
         <strong>"Share. "</strong>

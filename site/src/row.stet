@@ -2,11 +2,17 @@
 import ./crossing { Pair }
 import ./nest { Nest }
 import ./trial { is_spare, spare_twigs }
-import ./twig { Pose, Twig, hinge }
+import ./twig { Pose, Twig, back_wall, hinge }
 
 const center = 466
 const widest_gap = 32
 const room = 260
+
+// Two twigs whose middles are closer than this may look like one.
+const least_gap = 10
+
+// A new twig goes no further out than the last place in a row of twenty.
+const outermost = 589
 
 // Places are counted from 0, at the hinge.
 fn place_in_row(at: Int, count: Int) -> Pose {
@@ -17,19 +23,59 @@ fn place_in_row(at: Int, count: Int) -> Pose {
   Pose { x: (2 * center - gap * (count - 1)) / 2 + gap * at, y: 0, heading: 90 }
 }
 
-// Lines the spare twigs up, and then lays a twig of this shape at the end of their row.
+fn are_too_near(one: Pose, another: Pose) -> Bool {
+  (x, y) = (one.x - another.x, one.y - another.y)
+  x * x + y * y < least_gap * least_gap
+}
+
+fn is_taken(place: Pose, twigs: [Twig]) -> Bool {
+  twigs.any(twig => are_too_near(place, twig.pose))
+}
+
+// Nineteen twigs can take only 361 places, so there's always one left.
+fn nearest_free(place: Pose, twigs: [Twig]) -> Pose {
+  claim is_nearest_free(result, place, twigs)
+
+  across = List.filled_by(outermost - back_wall + 1, step => back_wall + step)
+  free = across.filter(at => not is_taken(Pose { ..place, x: at }, twigs))
+  prove every at in back_wall..=outermost {
+    across[at - back_wall] == at and (is_taken(Pose { ..place, x: at }, twigs) or free.has(at))
+  }
+
+  x = free.min_by(at => ((at - place.x).abs(), -at))
+    else panic("twenty twigs can't fill the mailbox")
+  Pose { ..place, x }
+}
+
+// It differs from the place only in x, and any free x that's as near as this one is smaller.
+spec fn is_nearest_free(pose: Pose, place: Pose, twigs: [Twig]) -> Bool {
+  pose == Pose { ..place, x: pose.x }
+    and back_wall <= pose.x <= outermost
+    and not is_taken(pose, twigs)
+    and every x in back_wall..=outermost {
+      (strayed, other) = ((pose.x - place.x).abs(), (x - place.x).abs())
+      is_taken(Pose { ..place, x }, twigs) or other > strayed or (other == strayed and x <= pose.x)
+    }
+}
+
+// Lines the spare twigs up, and then lays a twig of this shape at the end of their row, or as
+// near to there as it can be seen.
 pub fn add_to_row(edit nest: Nest, shape: Twig) {
   spec added = (old nest).twigs.size
   spec in_row = spare_twigs(old nest).size + 1
   claim nest.twigs.size == added + 1 and moves_only_spare_twigs(old nest, nest, in_row)
-  claim nest.twigs[added].pose == place_in_row(in_row - 1, in_row)
+  claim is_nearest_free(
+    nest.twigs[added].pose,
+    place_in_row(in_row - 1, in_row),
+    nest.twigs[..added],
+  )
   claim nest.twigs[added].length == shape.length and nest.twigs[added].bend == shape.bend
   claim nest.differs_only_at(old nest, added)
   claim hides_no_twig(old nest, nest)
 
   count = spare_twigs(nest).size + 1
   nest = Row.of(nest, count).neatest()
-  nest.add(Twig { ..shape, pose: place_in_row(count - 1, count) })
+  nest.add(Twig { ..shape, pose: nearest_free(place_in_row(count - 1, count), nest.twigs) })
 }
 
 pub fn line_up(edit nest: Nest) {
@@ -93,8 +139,18 @@ spec fn Row.is_tangled(self, movers: Set<Int>, pair: Pair) -> Bool {
       is not none
 }
 
+// Once these twigs have moved, the pair's first lies somewhere new, and too near to its second.
+spec fn Row.is_crowded(self, movers: Set<Int>, pair: Pair) -> Bool {
+  0 <= pair.first < @wanted.size
+    and 0 <= pair.second < @wanted.size
+    and @twig_after(movers, pair.first) != @nest.twigs[pair.first]
+    and are_too_near(@twig_after(movers, pair.first).pose, @twig_after(movers, pair.second).pose)
+}
+
 spec fn Row.can_move(self, movers: Set<Int>) -> Bool {
-  every pair: Pair { not @is_tangled(movers, pair) }
+  every pair: Pair {
+    not @is_tangled(movers, pair) and not @is_crowded(movers, pair)
+  }
 }
 
 spec fn includes(larger: Set<Int>, smaller: Set<Int>) -> Bool {
@@ -122,14 +178,22 @@ fn Row.of(take nest: Nest, count: Int) -> Row {
 
 fn Row.neatest(self) -> Nest {
   claim is_woven_alike(@nest, result)
+  claim hides_no_twig(@nest, result)
   claim if @movers() returns group {
     every id, twig in result.twigs { twig == @twig_after(group, id) }
   }
 
-  @after_moving(@movers())
+  movers = @movers()
+  prove every first in 0..@wanted.size {
+    every second in 0..@wanted.size {
+      first == second or not @is_crowded(movers, Pair { first, second })
+    }
+  }
+
+  @after_moving(movers)
 }
 
-// Each spare twig in turn takes its place, unless that would leave a new crossing.
+// Each spare twig in turn takes its place, unless that would leave a new crossing or hide a twig.
 fn Row.movers(self) -> Set<Int> {
   claim @can_move(result)
 
@@ -158,7 +222,7 @@ fn Row.movers(self) -> Set<Int> {
 }
 
 // Adds a twig to the movers, with any that have to move out of its way, or out of theirs. This is
-// none if two of them would still cross.
+// none if two of them would still cross, or be too near.
 fn Row.make_way(self, take movers: Set<Int>, twig: Int) -> Set<Int>? {
   claim if result is some(more) {
     @can_move(more) and includes(more, old movers) and more.has(twig)
@@ -180,7 +244,7 @@ fn Row.make_way(self, take movers: Set<Int>, twig: Int) -> Set<Int>? {
       }
     }
 
-    pair = @new_crossing(movers) else return movers
+    pair = @new_crossing(movers) else @new_crowding(movers) else return movers
     if movers.has(pair.first) and movers.has(pair.second) { return none }
     movers.add(pair.first)
     movers.add(pair.second)
@@ -188,10 +252,31 @@ fn Row.make_way(self, take movers: Set<Int>, twig: Int) -> Set<Int>? {
 }
 
 fn Row.new_crossing(self, movers: Set<Int>) -> Pair? {
-  claim if result is some(pair) { @is_tangled(movers, pair) } else { @can_move(movers) }
+  claim if result is some(pair) { @is_tangled(movers, pair) }
+  claim if result is none {
+    every pair: Pair { not @is_tangled(movers, pair) }
+  }
 
   pairs = @after_moving(movers).crossings().map(found => found.pair)
   pairs.first_where(pair => @spare.has(pair.first) or @spare.has(pair.second))
+}
+
+fn Row.new_crowding(self, movers: Set<Int>) -> Pair? {
+  claim if result is some(pair) { @is_crowded(movers, pair) }
+  claim if result is none {
+    every pair: Pair { not @is_crowded(movers, pair) }
+  }
+
+  twigs = @after_moving(movers).twigs
+  for first, twig in twigs {
+    if twig == @nest.twigs[first] { continue }
+    if twigs.first_where(other => other.id != first and are_too_near(twig.pose, other.pose))
+        is some(other) {
+      return Pair { first, second: other.id }
+    }
+  }
+
+  none
 }
 
 fn Row.after_moving(self, movers: Set<Int>) -> Nest {

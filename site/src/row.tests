@@ -43,6 +43,41 @@ test "of two twigs that would cross in their places, the first takes its own" {
   expect middles(nest) == [450, 590] and nest.crossings().is_empty()
 }
 
+test "a place is taken by a middle that's under 10 units from it, in any direction" {
+  (x, y, lands_at) =
+    each((476, 0, 466), (475, 0, 465), (460, 8, 466), (460, 7, 468), (466, -9, 471))
+  var nest = woven([across(y, x: x), down(x + 40)])
+  add_to_row(edit nest, starting_twig)
+  expect nest.twigs[2].pose == Pose { x: lands_at, y: 0, heading: 90 }
+}
+
+test "a new twig goes no further out than 589, and past the hinge if the door is full" {
+  (count, lands_at) = each((7, 456), (19, 228))
+  taken = List.filled_by(count, at => down(580 - 19 * at))
+  expect nearest_free(place_in_row(19, 20), taken).x == lands_at
+}
+
+test "twigs that were stacked already hold up no others" {
+  var nest = woven([down(0), down(0), down(450), down(450)])
+  line_up(edit nest)
+  expect middles(nest) == [0, 0, 450, 482]
+}
+
+test "a twig that's in its place already gives the one beneath it no right of way" {
+  var nest = woven([down(434), down(590), bowed(429)])
+  line_up(edit nest)
+  expect middles(nest) == [434, 466, 429]
+}
+
+test "curled twigs that tangle on the door spill past the hinge, each in a place of its own" {
+  var nest = Nest([], [])
+  for _ in 0..20 {
+    add_to_row(edit nest, Twig { ..starting_twig, length: 421, bend: 187 })
+  }
+
+  expect middles(nest).has(296) and nest.twigs.all(twig => has_own_place(nest.twigs, twig.id))
+}
+
 test "a new twig takes its place even across spare twigs, and lies on top of them" {
   var nest = woven([down(320)])
   add_to_row(edit nest, bowed(0))
@@ -75,8 +110,12 @@ test "twenty twigs of any one shape stay within the walls, and make a row unless
   bend: Bend,
 ) {
   var nest = Nest([], [])
-  for _ in 0..20 {
+  for added in 0..20 {
     add_to_row(edit nest, Twig { ..starting_twig, length, bend })
+
+    // A twig lands past the hinge only if the door has no free place on its way there.
+    expect nest.twigs[added].pose.x > 300
+      or List.filled_by(166, at => 301 + at).all(x => is_taken(down(x).pose, nest.twigs[..added]))
   }
 
   if bend <= 180 {
@@ -86,7 +125,7 @@ test "twenty twigs of any one shape stay within the walls, and make a row unless
   expect Design { nest, ring: 60 }.is_within_limits()
   for twig in nest.twigs {
     (low, high) = twig.bounds()
-    expect twig.pose.x > 300 and high.x < 600.0 and low.y > -290.0 and high.y < 290.0
+    expect low.x > -300.0 and high.x < 600.0 and low.y > -290.0 and high.y < 290.0
     expect twig.length == length and twig.bend == bend
   }
 }
@@ -106,33 +145,67 @@ fn untidy_door(seed: u32) -> Nest {
   woven(twigs)
 }
 
+// Twigs that lie on or near one another's places, and one that may reach across the first few.
+fn crowded_door(seed: u32) -> Nest {
+  var rng = random.new(seed)
+  var twigs = List.filled(1, across(0, x: 100 + rng.below(160)))
+  for _ in 0..1 + rng.below(6) {
+    x = 402 + 16 * rng.below(10)
+    twig = if rng.chance(0.5) { down(x) } else { down(x + rng.below(9), rng.below(13) - 6) }
+    twigs.push(if rng.chance(0.15) { Twig { ..twig, bend: 120 } } else { twig })
+  }
+
+  woven(twigs)
+}
+
+fn x_in_row(at: Int, count: Int) -> Int {
+  apart = min(32.0, (260.0 / F64(count)).floor())
+  (466.0 + apart * (F64(at) - F64(count - 1) / 2.0)).floor().to_int_clamped()
+}
+
+// Steps outward from the new twig's place, first to the right and then to the left.
+fn by_stepping_aside(twigs: [Twig], count: Int) -> Pose {
+  for step in 0..400 {
+    for x in [step, -step].map(aside => x_in_row(count - 1, count) + aside) {
+      new = Twig { ..down(x), id: twigs.size }
+      if x <= 589 and has_own_place(twigs + [new], new.id) { return new.pose }
+    }
+  }
+
+  panic("some place is free")
+}
+
 // Tries every choice of spare twigs to move, as the ticket words it. Of those that leave the weave
-// alone, it takes the one that moves the first twig if any does, then the second, and so on.
+// alone and put no twig in a place that's taken, it takes the one that moves the first twig if any
+// does, then the second, and so on.
 fn by_trying_all(nest: Nest, newcomers: Int) -> List<Twig> {
   row = nest.twigs.filter(twig => grips(nest)[twig.id] == :spare)
   count = row.size + newcomers
-  apart = min(32.0, (260.0 / F64(count)).floor())
   for choice in reverse 0..1 << row.size {
     var twigs = copy nest.twigs
     for at, twig in row {
-      x = (466.0 + apart * (F64(at) - F64(count - 1) / 2.0)).floor().to_int_clamped()
       if (choice >> (row.size - 1 - at)) & 1 == 1 {
-        twigs[twig.id].pose = Pose { x, y: 0, heading: 90 }
+        twigs[twig.id].pose = Pose { x: x_in_row(at, count), y: 0, heading: 90 }
       }
     }
 
-    if Nest.with_grains(twigs, nest.raised.keys()).weave() == nest.weave() { return twigs }
+    if twigs.all(twig => twig == nest.twigs[twig.id] or has_own_place(twigs, twig.id))
+        and Nest.with_grains(twigs, nest.raised.keys()).weave() == nest.weave() {
+      return twigs
+    }
   }
 
   panic("moving none leaves the weave alone")
 }
 
 test "lining up goes as far as trying every choice does, and changes no crossing" (seed: u32) {
-  before = untidy_door(seed)
+  before = each(untidy_door(seed), crowded_door(seed))
   var lined = copy before, larger = copy before
   line_up(edit lined)
   expect lined.twigs == by_trying_all(before, 0) and lined.weave() == before.weave()
   add_to_row(edit larger, starting_twig)
   expect larger.twigs[..before.twigs.size] == by_trying_all(before, 1)
+  expect larger.twigs[before.twigs.size].pose
+    == by_stepping_aside(by_trying_all(before, 1), grips(before).count(grip => grip == :spare) + 1)
   expect weave_among(larger, before.twigs) == weave_among(before, before.twigs)
 }

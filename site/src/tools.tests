@@ -251,7 +251,10 @@ test "the longest chain of twigs in one another's way moves whole, or not at all
   tab = open_own(design)
   tab.click("Add a twig")
   twigs = (link.design_in(copy_link(tab)[2..]) else panic("it's a link")).nest.twigs
-  expect twigs[0] == design.nest.twigs[0] and twigs[19].pose.x == 583
+  expect twigs[0] == design.nest.twigs[0]
+
+  // Twigs that stay at 362 to 583 take every place from 353 to 589.
+  expect twigs[19].pose.x == if is_jammed { 352 } else { 583 }
   for id in 1..19 {
     expect twigs[id].pose
       == if is_jammed {
