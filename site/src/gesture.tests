@@ -15,3 +15,24 @@ test "the chosen twig can be taken from under another" {
   target = target_at(nest, none, Vector {}, 17.0) else panic("the twigs cross here")
   expect target.twig(nest, 1) == 1 and target.twig(nest, 2) == 0
 }
+
+fn pose_after_drag(twig: Twig, from: Vector, to: Vector, reach: F64, chosen: Int? = none) -> Pose {
+  nest = woven([twig])
+  target = target_at(nest, chosen, from, reach) else panic("the twig is here")
+  var press = Gesture { pointer: 1, target, twig: 0, from, slack: reach / 2.0 }
+  press.follow(to)
+  press.applied_to(nest).twigs[0].pose
+}
+
+test "a short twig has less at each end that turns it, and a long one has 40 units" {
+  (length, from, to, pose) = each(
+    (100, Vector { x: 25.0, y: 2.0 }, Vector { x: 25.0, y: 102.0 }, (0, 100, 0)),
+    (100, Vector { x: 40.0 }, Vector { y: 40.0 }, (0, 0, 90)),
+    (440, Vector { x: 170.0, y: 17.0 }, Vector { x: 170.0, y: 117.0 }, (0, 100, 0)),
+    (440, Vector { x: 190.0, y: 21.0 }, Vector { x: -21.0, y: 190.0 }, (0, 0, 90)),
+  )
+
+  twig = Twig { ..across(0), length, bend: 30 }
+  expect pose_after_drag(twig, from, to, each(17.0, 30.0))
+    == Pose { x: pose.0, y: pose.1, heading: pose.2 }
+}

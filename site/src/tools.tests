@@ -297,3 +297,17 @@ test "a Remove doesn't line a spare twig up on one that has to stay" {
   tab.click("Remove")
   expect_twigs(tab, rest)
 }
+
+test "on a phone, a finger that lands 6 pixels from a short twig's middle slides it" {
+  tab = open_fresh()
+  tab.resize(390, 800)
+  tab.click("Add a twig")
+  tab.press_in("Length", "home")
+
+  // The picture is turned, so the twig's middle is at (0, 562) in it, and a pixel is 1.9 units.
+  aside = each(-11.5, 11.5)
+  tab.finger_down(player.board(), aside, 562.0)
+  tab.finger_move(player.board(), aside, 162.0)
+  tab.finger_up()
+  expect player.has_tip_at(tab, 6, 155.5, 49.4)
+}
