@@ -1,5 +1,5 @@
 import ./samples { across, down, woven }
-import ./twig { Pose }
+import ./twig { Bend, Heading, Length, Pose }
 
 test "a twig turns by its end even if there's a crossing there" {
   (nest, from) = (woven([across(0), down(180)]), Vector { x: 180.0 })
@@ -35,4 +35,43 @@ test "a short twig has less at each end that turns it, and a long one has 40 uni
   twig = Twig { ..across(0), length, bend: 30 }
   expect pose_after_drag(twig, from, to, each(17.0, 30.0))
     == Pose { x: pose.0, y: pose.1, heading: pose.2 }
+}
+
+test "any twig turns by 40 units or a fifth at each end, whichever is less, and slides by the rest" (
+  length: Length,
+  bend: Bend,
+  heading: Heading,
+) {
+  twig = Twig { id: 0, length, bend, pose: Pose { x: 0, y: 0, heading } }
+  (reach, chosen, side) = (each(17.0, 30.0), each(none, some(0)), each(-1.0, 1.0))
+  sliding_half = max(F64(length) / 2.0 - 40.0, F64(length) * 0.3)
+  for along in [
+    0.0,
+    sliding_half / 2.0,
+    sliding_half - 0.5,
+    sliding_half + 0.5,
+    F64(length) / 2.0,
+  ] {
+    for aside in [-12.0, 0.0, 12.0] {
+      from = twig.arc().point_at(side * along) + twig.arc().outward_at(side * along) * aside
+      (to, moved) = if along < sliding_half {
+        (from + Vector { x: 100.0 }, twig.slid(Vector { x: 100.0 }))
+      } else {
+        (from.turned_right(), twig.turned(90))
+      }
+
+      expect pose_after_drag(twig, from, to, reach, chosen) == moved.pose
+    }
+  }
+}
+
+test "any twig turns from anywhere within reach of a handle" (length: Length, bend: Bend) {
+  twig = each(Twig { ..across(0), length, bend }, Twig { ..across(0), length: 100, bend: 200 })
+  reach = each(17.0, 30.0)
+  for handle in handles(twig) {
+    for degrees in 0..360 by 10 {
+      from = handle + Vector.at_angle(F64(degrees).to_radians()) * (reach - 0.1)
+      expect pose_after_drag(twig, from, from.turned_right(), reach, 0) == twig.turned(90).pose
+    }
+  }
 }
