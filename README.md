@@ -37,6 +37,7 @@ Beyond the spec:
 
 - Any three crossings will do, neighbors or not, so over, under, under, over holds.
 - Twigs are arcs, so two can cross twice, and both crossings count. They cross where their center lines do.
+- The part at each end that turns a twig is 40 units or a fifth of its length, whichever is less, by finger or mouse. The rest slides it, and the chosen twig's handles turn it too.
 - A twig that's moved keeps the crossings that it still has, and lies on top at new ones.
 - The mat has to lift whole. Two survivors are in one piece when a chain of crossings between survivors joins them, whichever twig is on top, so a twig that falls joins nothing. Several pieces drift apart, and get no egg and no award, and that verdict comes before wide holes and the ring.
 - A hole is a space that the survivors enclose. It drops an egg if a circle as wide as the egg fits in it, and every hole counts, wherever it is.
@@ -126,6 +127,7 @@ A twig's length, bend and pose are in range, a crossing has two different twigs,
   - Euler's formula, and the area inside the mat's rim, for the holes
   - a model that has no outlines, and asks all over the mailbox whether twigs surround an egg, and all round a covered ring whether they surround that
   - holes that are built just wider and just narrower than the egg.
+- **Where a drag slides a twig and where it turns it,** on twigs of random shapes, by mouse and by finger.
 - **The marks on ends,** against cases worked by hand, and on random nests against creeping on from each end in tiny steps.
 - **The row,** against cases worked by hand, and on random doors against trying every choice of twigs to move.
 - **The puzzles:** each starts unsolved, and has an answer that earns its feather.

@@ -5,7 +5,7 @@ import ./twig { Twig }
 import ./vector { Vector }
 
 // This much of each end of a twig turns it, and the rest slides it.
-const end_length = 40.0
+fn end_length(twig: Twig) -> F64 { min(40.0, F64(twig.length) / 5.0) }
 
 pub type Target = body(twig: Int) | end(twig: Int) | crossing(Crossing)
 
@@ -32,7 +32,7 @@ pub fn target_at(nest: Nest, chosen: Int?, point: Vector, reach: F64) -> Target?
 }
 
 fn is_at_an_end(twig: Twig, point: Vector) -> Bool {
-  twig.arc().along(point).abs() > twig.arc().half_length - end_length
+  twig.arc().along(point).abs() > twig.arc().half_length - end_length(twig)
 }
 
 // A press of the pointer, which is a click until it has gone further than `slack`.
@@ -86,7 +86,7 @@ pub fn Gesture.applied_to(self, take nest: Nest) -> Nest {
 
   to = @dragged_to else return nest
   held = nest.twigs[@twig]
-  moved = if is_at_an_end(held, @from) {
+  moved = if @target is :end(_) or is_at_an_end(held, @from) {
     turn = (to - held.pose.middle()).degrees() - (@from - held.pose.middle()).degrees()
     held.turned(turn.round().to_int_clamped(-360, 360))
   } else {
