@@ -1,6 +1,6 @@
-import test_tabs { css }
+import test_tabs { BrowserTab, css }
 import ./award { award_for }
-import ./player { go_to_level, mend_first_nest, open_level }
+import ./player { click_at, go_to_level, lift, mend_first_nest, open_level }
 import ./trial { Trial }
 
 test "following the hints earns the feather, even after a wrong flip" {
@@ -21,4 +21,27 @@ test "only the first level gives its hint unasked" with test_tabs {
   tab.click("Hint")
   lines = tab.attribute(css(".chalk"), "d") else ""
   expect lines.bytes.count(letter => letter == 'M') == 5
+}
+
+// Twigs are numbered from 1 here, as they are on the page.
+fn flip_in_the_gale(tab: BrowserTab, one: Int, another: Int) {
+  found = starting_nest(:gale)
+      .crossings()
+      .first_where(it => it.pair.has(one - 1) and it.pair.has(another - 1))
+    else panic("these two cross")
+  click_at(tab, found.point.x, found.point.y)
+}
+
+test "the hint rings nothing once the nest earns its feather by another answer" with test_tabs {
+  tab = open_level(7)
+  tab.click("Hint")
+  for (one, another) in [(2, 9), (4, 8)] { flip_in_the_gale(tab, one, another) }
+  expect tab.count(css(".beacon")) == 1
+  flip_in_the_gale(tab, 2, 11)
+  expect tab.count(css(".beacon")) == 0
+  tab.click("Undo")
+  expect tab.count(css(".beacon")) == 1
+  tab.click("Redo")
+  lift(tab)
+  expect tab.is_visible("You've earned a feather!")
 }
