@@ -1,7 +1,5 @@
 import test_tabs { BrowserTab, css }
-import ./award { award_for }
 import ./player { click_at, go_to_level, lift, mend_first_nest, open_level }
-import ./trial { Trial }
 
 test "following the hints earns the feather, even after a wrong flip" {
   level = each(Level.crossing, Level.dominoes, Level.gale)
@@ -9,6 +7,30 @@ test "following the hints earns the feather, even after a wrong flip" {
   nest.flip(nest.crossings()[0].pair)
   while crossing_to_flip(level, nest) is some(found) { nest.flip(found.pair) }
   expect award_for(level, nest, Trial.of(nest, F64(level.ring)).egg_test.verdict) == :feather
+}
+
+const known_answers: List<(Level, List<(Int, Int)>)> = [
+  (:crossing, [(2, 4)]),
+  (:dominoes, [(5, 1)]),
+  (:gale, [(7, 10), (3, 7), (0, 8)]),
+  (:gale, [(1, 8), (3, 7), (1, 10)]),
+]
+
+test "within a flip of any known answer, there's a hint just when there would be no feather" {
+  (level, flips) = each(known_answers)
+  var answer = starting_nest(level)
+  pairs = answer.crossings().map(found => found.pair)
+  for pair in pairs {
+    if flips.any(((one, another)) => pair.has(one) and pair.has(another)) { answer.flip(pair) }
+  }
+
+  expect crossing_to_flip(level, answer) is none
+  for pair in pairs {
+    var nest = copy answer
+    nest.flip(pair)
+    award = award_for(level, nest, Trial.of(nest, F64(level.ring)).egg_test.verdict)
+    expect (crossing_to_flip(level, nest) is none) == (award == :feather)
+  }
 }
 
 test "only the first level gives its hint unasked" with test_tabs {
