@@ -30,6 +30,7 @@ These must always hold too:
 - An Add or a Remove never lays or moves a twig so that its middle ends up less than 10 units from another's.
 - Lining up never moves a twig that isn't spare.
 - One Undo of an Add or a Remove puts every twig back exactly where it lay.
+- Hint never rings a crossing in a nest that would earn its feather.
 - A link opens exactly the nest that was copied, so it lifts the same way.
 - A shared nest changes no saved nest or award until the player keeps it.
 
@@ -105,6 +106,7 @@ Lifting:
 - **Pieces.** Every survivor is in a piece, and two are in the same one just when a chain of crossings between survivors joins them. A nest is said to come apart just when it has several pieces, and their number is right (pieces.stet, egg.stet).
 - **The egg test** uses exactly the survivors. It measures every hole that was found, apart from slivers with an area of up to 1, and calls one wide only if it finds room for the egg there. The egg is safe just when there's a mat in one piece, no hole is called wide, and the ring is measured as covered (trial.stet, mesh.stet, egg.stet). That no wide hole is missed is only tested.
 - **Awards.** A nest earns an award just when its egg is safe, and so only if its survivors are all one piece. It earns a feather just when it's also within the puzzle's limit on flips, moves or twigs (award.stet).
+- **Hints.** No crossing is picked for the hint in a nest that would earn its feather (hint.stet). That one is picked otherwise, and that it helps, are only tested.
 - **Changing a lifted nest.** The five functions that change the nest or its ring each put down the lift that's shown (game.stet, lifting.stet). A sixth wouldn't be covered. This rests on Stet's experimental model of a page.
 
 Saving and sharing:
@@ -114,7 +116,7 @@ Saving and sharing:
 - **Links.** The link for any nest within the limits is accepted, and gives the same ring and twigs, with the same twig on top at every crossing (link.stet, plan.stet). The limits are checked whenever a link or your own saved nest is read. That they're the right limits, that a link is short enough, and that a cut or altered one is refused are only tested.
 - **Shared nests.** The page only asks to save a nest or an award for the place that the player is at, and the step that writes a nest down does nothing for a shared one (progress.stet). What comes between those two isn't proved. So it's only tested that a shared nest leaves your saves alone, and that opening or leaving a link loses none of them.
 
-Working out a lift, which twigs are held and where an egg falls **always ends, and never panics,** unless memory runs out. The two searches in egg.stet stop after a set number of rounds, and it's only tested that they have enough. Nothing proves that the rest of the page can't panic or hang, so the rules on moves, tools, the row, awards, saving and links hold for steps that finish.
+Working out a lift, which twigs are held and where an egg falls **always ends, and never panics,** unless memory runs out. The two searches in egg.stet stop after a set number of rounds, and it's only tested that they have enough. Nothing proves that the rest of the page can't panic or hang, so the rules on moves, tools, the row, awards, hints, saving and links hold for steps that finish.
 
 ## What's checked at run time
 

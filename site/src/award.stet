@@ -30,6 +30,16 @@ pub fn award_for(level: Level, nest: Nest, verdict: Verdict) -> Award {
   }
 }
 
+// This is asked all through a drag, so it only works out a lift if the challenge is met.
+pub fn would_earn_feather(level: Level, nest: Nest) -> Bool {
+  claim if Trial.of(nest, F64(level.ring)) returns trial {
+    result == (award_for(level, nest, trial.egg_test.verdict) == :feather)
+  }
+
+  award_for(level, nest, :safe) == :feather
+    and Trial.of(nest, F64(level.ring)).egg_test.verdict == :safe
+}
+
 pub proof fn only_a_whole_nest_earns_an_award(level: Level, nest: Nest) {
   claim if Trial.of(nest, F64(level.ring)) returns trial {
     award_for(level, nest, trial.egg_test.verdict) == :nothing

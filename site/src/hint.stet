@@ -1,5 +1,5 @@
 // A nudge toward each level's own answer.
-import ./award { award_for }
+import ./award { award_for, would_earn_feather }
 import ./crossing { Crossing }
 import ./layouts { answer_flips, answer_poses, cut_twig, starting_nest }
 import ./level { Level }
@@ -19,7 +19,7 @@ pub fn crossing_to_flip(level: Level, nest: Nest) -> Crossing? {
     result is none or award_for(level, nest, trial.egg_test.verdict) != :feather
   }
 
-  if level.challenge is not :flips(_) { return none }
+  if level.challenge is not :flips(_) or would_earn_feather(level, nest) { return none }
   var answer = starting_nest(level)
   for pair in answer_flips(level) { answer.flip(pair) }
   known = answer.crossings().map(found => found.pair)
