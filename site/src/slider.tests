@@ -1,4 +1,5 @@
 import test_tabs { BrowserTab, css, open_tab }
+import ./place { Place }
 import ./player {
   board, choose, grips_drawn, lift, open_own, passes_of, report, ring_drawn, shape_of,
 }
@@ -240,4 +241,21 @@ test "on a phone, a drag that ends within a pixel of its start has returned to i
   expect tab.value("Length") == "440" and grips_drawn(tab)[0] == 6 and tab.is_disabled("Undo")
   tab.press_in("Length", "right")
   expect readings(tab)[0] == 441
+}
+
+test "Length's keys work after Escape cancels a drag that's let go off the track" {
+  (width, height) = each((1366, 650), (1280, 620))
+  tab = open_own(Place.own.start())
+  tab.resize(width, height)
+  choose(tab, 1)
+  hold(tab, :length)
+  tab.point_at("Length", thumb_at(tab, :length, 300), -25.0)
+  expect readings(tab)[0] < 440
+  tab.press("escape")
+  tab.pointer_up()
+  choose(tab, 6)
+  for _ in 0..5 { tab.press_in("Length", "right") }
+  expect readings(tab)[0] == 445
+  choose(tab, 1)
+  expect readings(tab)[0] == 440
 }
