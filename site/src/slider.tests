@@ -259,3 +259,56 @@ test "Length's keys work after Escape cancels a drag that's let go off the track
   choose(tab, 1)
   expect readings(tab)[0] == 440
 }
+
+type Ending = let_go | escape | undo | lift | tab_away | other_tab | call
+
+test "however a drag of any slider ends, each key moves every slider by one afterward" {
+  set_time_limit(120s)
+  (slider, is_finger) = (each(Slider.all), each(false, true))
+  tab = open_own(own_basket())
+  tab.resize(667, 375)
+  for ending in Ending.all {
+    // Undoing this lets go of the chosen twig.
+    if ending == :undo { tab.click("Add a twig") }
+    choose(tab, 2)
+    tab.focus(slider.label)
+
+    // The track is so short that a drag snaps to its start, which is where this one comes back to.
+    start = readings(tab)[Int(slider)]
+    expect slider.notch(start, tab.bounding_box(slider.label).width).slack > 0
+    (home, away) = (thumb_at(tab, slider, start), thumb_at(tab, slider, 180))
+    if is_finger {
+      tab.finger_down(slider.label, home, 16.0)
+      for x in [away, home] { tab.finger_move(slider.label, x, -25.0) }
+    } else {
+      hold(tab, slider)
+      for x in [away, home] { tab.point_at(slider.label, x, -25.0) }
+    }
+
+    match ending {
+      :let_go | :call => {}
+      :escape => tab.press("escape")
+      :undo => tab.press("ctrl+z")
+      :lift => for _ in 0..2 { tab.press("l") }
+      :tab_away => tab.press("tab")
+      :other_tab => {
+        other = open_tab("/")
+        other.press_in("Ring", "right")
+        other.close()
+      }
+    }
+
+    if not is_finger {
+      tab.pointer_up()
+    } else if ending == :call {
+      tab.cancel_touch()
+    } else {
+      tab.finger_up()
+    }
+
+    choose(tab, 2)
+    before = readings(tab)
+    for it in Slider.all { tab.press_in(it.label, "right") }
+    expect readings(tab) == before.map(value => value + 1)
+  }
+}
