@@ -57,7 +57,7 @@ Your own nest:
 - **Add a twig,** up to 20, copies the chosen twig's shape or else the starting one. The new twig is last, and is chosen. It lands at the end of the row, or as near as there's room, on top of any that it crosses.
 - **Remove** takes out the chosen twig, and later twigs move down a number. Nothing is chosen after that, or after an Undo, a Redo or a Start over that changes the number of twigs.
 - **Length** (100 to 560) and **Bend** (5 to 200) keep the chosen twig's middle and heading, unless a wall pushes it in. Its crossings go as in a move. **Ring** is from 40 to 250.
-- A drag of one of those three is one step for Undo, and one that returns to its start changes nothing. A run of keys is one step too, and ends when the slider loses the focus. Using a slider scrolls the whole mailbox into sight.
+- A drag of one of those three is one step for Undo, and one that returns to its start changes nothing. A run of keys is one step too, and ends when the slider loses the focus. However a drag ends, the keys work afterward. Using a slider scrolls the whole mailbox into sight.
 - Undo, Redo, Start over, saving, two tabs and damaged saves work as in a puzzle, and cover the twigs' number and shapes, and the ring.
 
 The row of spare twigs:
@@ -137,7 +137,7 @@ A twig's length, bend and pose are in range, a crossing has two different twigs,
 - **Runs of keys.** A tested claim in game.stet checks, after the same events, that a run ends when its twig is let go.
 - **The tools.** Two more check that the chosen twig exists, and that your own nest or a shared one stays within the limits, and so can be saved and shared.
 - **Undo, Start over and Keep as my own,** against a plain list of nests, over random runs of moves, tools, lifts, links, changes of puzzle, reloads and another tab's work.
-- **The page:** what it draws and says, the grips that it shows in the air, pointer, touch and keys, where it marks the focus, interrupted drags and lifts, undo, saving, keeping the best award, two tabs at once, the sliders, and opening and copying links.
+- **The page:** what it draws and says, the grips that it shows in the air, pointer, touch and keys, where it marks the focus, interrupted drags and lifts, undo, saving, keeping the best award, two tabs at once, the sliders and their keys after each way that a drag can end, and opening and copying links.
 
 No test checks how the sounds sound, or how the animations move.
 

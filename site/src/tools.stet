@@ -40,7 +40,10 @@ view SliderField(slider: Slider) {
       value={@position}
       on.keydown={
         @is_by_key = slider_keys.has(event.key)
-        if @is_by_key { event.stop_propagation() }
+        if @is_by_key {
+          event.stop_propagation()
+          @notch = none  // A slider that's disabled during a drag doesn't hear it end.
+        }
       }
       on.pointerdown={
         @is_by_key = false
