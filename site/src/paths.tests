@@ -1,4 +1,5 @@
-import ./twig { Pose }
+import random
+import ./twig { Heading, Length, Pose }
 
 // Points along a path of one M and some As, found as the SVG standard tells a browser to.
 fn as_a_browser_draws(path: Str) -> List<Vector> {
@@ -27,4 +28,27 @@ fn as_a_browser_draws(path: Str) -> List<Vector> {
 test "the shadow of a twig that's bent to a half circle lies under its bark" {
   line = Twig { id: 0, length: 560, bend: 180, pose: Pose { x: 0, y: 0, heading: 37 } }.arc()
   for point in as_a_browser_draws(center_line(line)) { expect line.distance_to(point) < 0.2 }
+}
+
+test "any stretch of any twig is drawn along its center line, from one end to the other" (
+  length: Length,
+  heading: Heading,
+  seed: u32,
+) {
+  var rng = random.new(seed)
+  for bend in 5..=200 {
+    pose = Pose { x: rng.below(901) - 300, y: rng.below(581) - 290, heading }
+    line = Twig { id: 0, length, bend, pose }.arc()
+    cut = line.half_length * (rng.float() * 1.9 - 0.95)
+    for (from, to) in [
+      (-line.half_length, line.half_length),
+      (-line.half_length, cut),
+      (cut, line.half_length),
+    ] {
+      points = as_a_browser_draws(stretch(line, from, to))
+      expect points.all(point => line.distance_to(point) < 0.2)
+      expect points[0].distance_to(line.point_at(from)) < 0.1
+      expect points[points.size - 1].distance_to(line.point_at(to)) < 0.1
+    }
+  }
 }
