@@ -14,11 +14,13 @@ pub fn onto(line: Arc, along: F64) -> Text {
 
 pub fn polygon(points: [Vector]) -> Text { "M {points.map(coordinates).join(" L ")} Z" }
 
+// A browser finds an arc's center from its ends, and near a half circle their rounding would throw
+// that far out. So this is drawn in two halves, which turn through 100 degrees at most.
 pub fn stretch(line: Arc, from: F64, to: F64) -> Text {
   radius = line.radius.to_fixed(1)
-  long_way = if ((to - from) / line.radius).to_degrees() > 180.0 { 1 } else { 0 }
   (start, end) = (coordinates(line.point_at(from)), coordinates(line.point_at(to)))
-  "M {start} A {radius} {radius} 0 {long_way} 1 {end}"
+  middle = coordinates(line.point_at((from + to) / 2.0))
+  "M {start} A {radius} {radius} 0 0 1 {middle} A {radius} {radius} 0 0 1 {end}"
 }
 
 pub fn center_line(line: Arc) -> Text { stretch(line, -line.half_length, line.half_length) }
