@@ -10,7 +10,7 @@ It's written in Stet, whose pages are experimental, and has only been tried in C
 
     stet run --watch    # serves the page
     stet prove          # proves the claims
-    stet test           # runs the tests
+    stet test           # runs the tests, and with --scripts checks the pixels too
     stet release        # writes the site to site/dist
 
 ## The rules
@@ -38,6 +38,7 @@ Beyond the spec:
 
 - Any three crossings will do, neighbors or not, so over, under, under, over holds.
 - Twigs are arcs, so two can cross twice, and both crossings count. They cross where their center lines do.
+- A twig's shadow, and the gap that it leaves in a twig beneath it, line up with its bark at every bend. Where crossings crowd, shadows give way to bark. A twig that's on top of all the others at a point shows there, and if none is, any of them may.
 - The part at each end that turns a twig is 40 units or a fifth of its length, whichever is less, by finger or mouse. The rest slides it, and the chosen twig's handles turn it too.
 - A twig that's moved keeps the crossings that it still has, and lies on top at new ones.
 - The mat has to lift whole. Two survivors are in one piece when a chain of crossings between survivors joins them, whichever twig is on top, so a twig that falls joins nothing. Several pieces drift apart, and get no egg and no award, and that verdict comes before wide holes and the ring.
@@ -132,6 +133,7 @@ A twig's length, bend and pose are in range, a crossing has two different twigs,
 - **Where a drag slides a twig and where it turns it,** on twigs of random shapes, by mouse and by finger.
 - **The marks on ends,** against cases worked by hand, and on random nests against creeping on from each end in tiny steps.
 - **The row,** against cases worked by hand, and on random doors against trying every choice of twigs to move.
+- **The drawing of twigs.** Center lines of every bend are compared with the curve that a browser would draw. In Chromium, test/bark.mjs reads the pixels of crowded nests, and checks which twig shows where they overlap.
 - **The puzzles:** each starts unsolved, and has an answer that earns its feather.
 - **The lift that's shown.** After every event in every page test, two tested claims in lifting.stet check that its result and award are those of the nest and level as they are now, and that its twigs fall in order, before the egg is tried.
 - **Runs of keys.** A tested claim in game.stet checks, after the same events, that a run ends when its twig is let go.
@@ -143,7 +145,7 @@ No test checks how the sounds sound, or how the animations move.
 
 ## The code
 
-It's all in site/src, with each file's tests and styles beside it.
+It's all in site/src, with each file's tests and styles beside it. The check of pixels is in test/.
 
 | Part | Files |
 |-|-|

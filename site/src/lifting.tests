@@ -1,9 +1,11 @@
 import test_tabs { css, open_tab, wait }
 import ./layouts { answer_poses }
+import ./design { Design }
 import ./player {
   drag, flip_needlessly, go_to_level, grips_drawn, mend_first_nest, open_level, open_nest, report,
 }
 import ./samples { knot, last_nest }
+import ./vector { Vector }
 import ./twig { Pose }
 
 with test_tabs
@@ -151,4 +153,17 @@ test "separate pieces rise together, and then drift apart with their shadows" {
   after = tab.bounding_boxes(ends)
   expect after[0].x < before[0].x - 20.0 and after[1].x > before[1].x + 20.0
   expect tab.count(css(".aloft .piece .twig")) == 8 and tab.count(css(".cast-shadow .piece")) == 2
+}
+
+// The masks rely on this, and a piece lists its twigs in the order that they were found.
+test "a piece that drifts apart is painted in number order" {
+  rows = [-30, 0, 30].map(y => samples.across(y, x: -150, length: 120))
+  columns = [-180, -150, -120].map(x => samples.down(x, length: 120))
+  other = (rows + columns).map(twig => twig.slid(Vector { x: 300.0 }))
+  tab = player.open_own(Design { nest: samples.woven(rows + columns + other), ring: 60 })
+  player.lift(tab)
+  expect report(tab)[0] == "The nest came apart"
+  for id in 0..5 {
+    expect tab.count(css(".piece #under-{id} + g + #under-{id + 1}")) == 1
+  }
 }

@@ -9,6 +9,7 @@
 .shine,
 .flecks,
 .underside,
+.lit,
 .cover {
   fill: none;
 }
@@ -59,4 +60,13 @@
 .cover.faint {
   stroke-width: 34;
   stroke-opacity: 0.25;
+}
+
+.cover.close {
+  stroke-width: 11;
+}
+
+.lit {
+  stroke: white;
+  stroke-width: 16;
 }
