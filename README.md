@@ -139,7 +139,7 @@ A twig's length, bend and pose are in range, a crossing has two different twigs,
 - **Runs of keys.** A tested claim in game.stet checks, after the same events, that a run ends when its twig is let go.
 - **The tools.** Two more check that the chosen twig exists, and that your own nest or a shared one stays within the limits, and so can be saved and shared.
 - **Undo, Start over and Keep as my own,** against a plain list of nests, over random runs of moves, tools, lifts, links, changes of puzzle, reloads and another tab's work.
-- **The page:** what it draws and says, the grips that it shows in the air, pointer, touch and keys, where it marks the focus, interrupted drags and lifts, undo, saving, keeping the best award, two tabs at once, the sliders and their keys after each way that a drag can end, and opening and copying links.
+- **The page:** what it draws and says, the grips that it shows in the air, pointer, touch and keys, where it marks the focus, interrupted drags and lifts, undo, saving, keeping the best award, two tabs at once, the sliders and their keys after a finished or interrupted drag, and opening and copying links.
 
 No test checks how the sounds sound, or how the animations move.
 
