@@ -1,5 +1,5 @@
 import test_tabs { BrowserTab, css, open_tab }
-import ./player { click_at, drag, grips_drawn, lift, open_level, report }
+import ./player { click_at, drag, grips_drawn, lift, open_level, report, tally }
 
 with test_tabs
 
@@ -15,8 +15,6 @@ test "another level has its own twigs and ring" {
   expect tab.count(css("#board .grip-held")) == 9 and tab.count(css("#board .grip-spare")) == 3
   expect tab.attribute(css(".ring"), "r") == "90"
 }
-
-fn tally(tab: BrowserTab) -> List<Text> { tab.texts(css(".tally strong")) }
 
 test "each level's tally adds up to its twigs" {
   tab = open_tab("/")
@@ -91,7 +89,7 @@ fn build_a_basket(tab: BrowserTab) {
 test "three twigs each way will do, as the third level says" {
   tab = open_level(3)
   build_a_basket(tab)
-  expect tab.texts(css(".tally strong")) == ["6 held", "0 slipping", "0 loose", "1 spare"]
+  expect tally(tab) == ["6 held", "0 slipping", "0 loose", "1 spare"]
   lift(tab)
   expect report(tab)[0] == "It holds!" and tab.count(css(".moss")) == 4
   expect tab.is_visible("6 used so far") and tab.is_visible("For a feather, use only 5 twigs.")

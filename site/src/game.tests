@@ -1,10 +1,10 @@
 import random
 import test_tabs { css, open_tab }
-import ./link { fragment_for }
-import ./samples { own_basket }
 import ./player {
-  go_to_own, ring_drawn, go_to_level, grips_drawn, has_tip_at, mend_first_nest, open_level,
+  go_to_level, grips_drawn, has_tip_at, link_to, mend_first_nest, open_fresh, open_level,
+  ring_drawn, tab_stop,
 }
+import ./samples { own_basket }
 
 with test_tabs
 
@@ -69,7 +69,7 @@ test "whatever the player does, Undo and Redo agree with a plain list of nests" 
     step = Step.all[rng.below(Step.all.size)]
     match step {
       :left | :right => {
-        tab.press_in(css(".tab-stop[aria-label^='Twig 1,']"), step.name)
+        tab.press_in(tab_stop(1), step.name)
         tab.press_in("Lift the nest", "escape")
         model.add(Version { tip: model.tip() + (if step == :left { -10.0 } else { 10.0 }) })
       }
@@ -135,9 +135,8 @@ fn Timeline.replace(edit self, lengths: List<Int>, ring: Int) {
 test "Undo and Redo agree with a plain list of one's own nests too, whatever links are opened" {
   set_time_limit(120s)
   var rng = random.new(each(1, 2, 3)), model = Timeline {}
-  (start, link) = (Version {}, "/#{fragment_for(own_basket(ring: 70))}")
-  tab = open_level(1)
-  go_to_own(tab)
+  (start, link) = (Version {}, link_to(own_basket(ring: 70)))
+  tab = open_fresh()
   for _ in 0..40 {
     var next = Version { ..model.versions[model.now], is_start_over: false }
     twig = rng.below(max(next.lengths.size, 1))

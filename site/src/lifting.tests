@@ -3,6 +3,7 @@ import ./layouts { answer_poses }
 import ./design { Design }
 import ./player {
   drag, flip_needlessly, go_to_level, grips_drawn, mend_first_nest, open_level, open_nest, report,
+  tally,
 }
 import ./samples { knot, last_nest }
 import ./vector { Vector }
@@ -12,7 +13,7 @@ with test_tabs
 
 test "twigs fall one by one, a loose one first, and come back when the nest is put down" {
   tab = open_level(1)
-  expect tab.texts(css(".tally strong"))[..3] == ["0 held", "4 slipping", "2 loose"]
+  expect tally(tab)[..3] == ["0 held", "4 slipping", "2 loose"]
   tab.click("Lift the nest")
   wait(1250ms)
   expect tab.count(css(".fallen .grip-loose")) == 1 and tab.count(css(".aloft .twig")) == 5
@@ -114,7 +115,7 @@ test "twigs that cross on the door count as used, and fall" {
 
 test "a sound mat earns nothing while there's a separate knot on the door" {
   tab = open_nest(:clutch, last_nest(answer_poses(:clutch) + knot(400)))
-  expect tab.texts(css(".tally strong"))[0] == "14 held"
+  expect tally(tab)[0] == "14 held"
   player.lift(tab)
   expect report(tab) == ["The nest came apart", "14 twigs held, but in 2 separate pieces."]
   expect tab.count(css(".level-egg.built")) == 0 and tab.count(css(".egg")) == 0

@@ -1,7 +1,7 @@
 import test_tabs { css, open_tab, role }
 import ./layouts { answer_poses }
 import ./player {
-  go_to_level, go_to_own, grips_drawn, lift, open_nest, open_own, report, ring_drawn,
+  go_to_level, go_to_own, grips_drawn, lift, open_nest, open_own, report, ring_drawn, tally,
 }
 import ./samples { last_nest, own_basket }
 
@@ -12,7 +12,7 @@ test "the tenth tab is open from the first visit, with six spare twigs and no hi
   expect tab.count(role(:tab)) == 10 and tab.is_visible("Hint") and tab.count(css(".feather")) == 1
   tab.click(role(:tab, "Your own nest"))
   expect report(tab)[0] == "Your own nest" and ring_drawn(tab) == 60
-  expect tab.texts(css(".tally strong")) == ["0 held", "0 slipping", "0 loose", "6 spare"]
+  expect tally(tab) == ["0 held", "0 slipping", "0 loose", "6 spare"]
   expect not tab.is_visible("Hint") and tab.count(css(".feather, .beacon, .chalk")) == 0
   expect tab.is_disabled("Start over")
 }

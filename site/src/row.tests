@@ -175,9 +175,9 @@ fn by_stepping_aside(twigs: [Twig], count: Int) -> Pose {
   panic("some place is free")
 }
 
-// Tries every choice of spare twigs to move, as the ticket words it. Of those that leave the weave
-// alone and put no twig in a place that's taken, it takes the one that moves the first twig if any
-// does, then the second, and so on.
+// Tries every choice of spare twigs to move. Of those that leave the weave alone and put no twig in
+// a place that's taken, it takes the one that moves the first twig if any does, then the second,
+// and so on.
 fn by_trying_all(nest: Nest, newcomers: Int) -> List<Twig> {
   row = nest.twigs.filter(twig => grips(nest)[twig.id] == :spare)
   count = row.size + newcomers

@@ -27,11 +27,23 @@ pub fn starting_twigs(poses: [(Int, Int, Int)]) -> List<Twig> {
   poses.map(((x, y, heading)) => Twig { ..starting_twig, pose: Pose { x, y, heading } })
 }
 
-// Twigs 1 and 3 go over twigs 4 and 6 and under twig 5, and twig 2 does the reverse.
-pub fn own_basket(ring: Ring = 60) -> Design {
-  poses = [(-60, 0, 90), (0, 0, 90), (60, 0, 90), (0, -60, 0), (0, 0, 0), (0, 60, 0)]
+// Poses that are turned as the row's are, at each x.
+pub fn upright(middles: [Int]) -> List<(Int, Int, Int)> { middles.map(x => (x, 0, 90)) }
+
+// A nest of one's own, in which those twigs are woven.
+pub fn own_nest(poses: [(Int, Int, Int)], ring: Ring = 60) -> Design {
   Design { nest: woven(starting_twigs(poses)), ring }
 }
+
+pub const basket_poses: List<(Int, Int, Int)> = [
+  (-60, 0, 90), (0, 0, 90), (60, 0, 90), (0, -60, 0), (0, 0, 0), (0, 60, 0),
+]
+
+// Twigs 1 and 3 go over twigs 4 and 6 and under twig 5, and twig 2 does the reverse.
+pub fn own_basket(ring: Ring = 60) -> Design { own_nest(basket_poses, ring: ring) }
+
+// Twig 1 is spare, and the other three run through one point.
+pub fn own_star() -> Design { own_nest([(450, 0, 90), (0, 0, 0), (0, 0, 60), (0, 0, 120)]) }
 
 // The lower-numbered twig is on top wherever the two numbers add up to an odd one.
 pub fn woven(twigs: [Twig]) -> Nest {

@@ -1,11 +1,10 @@
 import test_tabs { BrowserTab, css, open_blank_tab, open_tab, role }
 import ./design { Design }
-import ./link { fragment_for }
 import ./player {
-  choose, open_own, passes_of, go_to_level, go_to_own, grips_drawn, lift, mend_first_nest,
-  open_level, report, ring_drawn,
+  address_in, choose, copy_link, go_to_level, go_to_own, grips_drawn, lift, link_to,
+  mend_first_nest, open_fresh, open_level, open_own, passes_of, report, ring_drawn,
 }
-import ./samples { own_basket, starting_twigs, woven }
+import ./samples { own_basket, own_star, woven }
 import ./twig { Twig }
 import ./vector { Vector }
 
@@ -13,13 +12,12 @@ with test_tabs
 
 const refusal = "That link doesn't hold a nest."
 
-fn basket_link() -> Text { "/#{fragment_for(own_basket(ring: 70))}" }
+fn basket_link() -> Text { link_to(own_basket(ring: 70)) }
 fn save_in(tab: BrowserTab) -> Text? { tab.stored(:local, "nest-without-glue") }
 
 // The browser's own nest has seven spare twigs, and it was last on nest 4.
 fn open_with_seven() -> BrowserTab {
-  tab = open_level(1)
-  go_to_own(tab)
+  tab = open_fresh()
   tab.click("Add a twig")
   go_to_level(tab, 4)
   tab
@@ -152,7 +150,7 @@ test "one link can follow another, and a bad one or Back leaves the shared nest"
   tab = open_with_seven()
   before = save_in(tab)
   tab.visit(basket_link())
-  tab.visit("/#{fragment_for(own_basket(ring: 90))}")
+  tab.visit(link_to(own_basket(ring: 90)))
   expect ring_drawn(tab) == 90
   if each(false, true) {
     tab.visit("/#junk")
@@ -161,18 +159,6 @@ test "one link can follow another, and a bad one or Back leaves the shared nest"
   }
 
   expect report(tab)[0] == "Dominoes" and save_in(tab) == before
-}
-
-// What's left of a link once its site is taken off.
-fn address_in(link: Str) -> Text {
-  link[link.find_bytes("/#") else panic("it has no fragment")..]
-}
-
-pub fn copy_link(tab: BrowserTab) -> Text {
-  tab.click("Copy link")
-  link = tab.copied() else panic("nothing was copied")
-  expect link.starts_with("http") and tab.is_visible("Link copied.")
-  address_in(link)
 }
 
 test "a copied link opens in another browser, whose visitor can send back their version" {
@@ -189,8 +175,7 @@ test "a copied link opens in another browser, whose visitor can send back their 
 }
 
 test "three twigs through one point meet in the same order in a link" {
-  star = woven(starting_twigs([(450, 0, 90), (0, 0, 0), (0, 0, 60), (0, 0, 120)]))
-  tab = open_own(Design { nest: star, ring: 60 })
+  tab = open_own(own_star())
   choose(tab, 1)
   tab.click("Remove")
   visitor = open_tab(copy_link(tab), browser: "friend")

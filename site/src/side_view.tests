@@ -1,5 +1,5 @@
 import test_tabs { BrowserTab, css }
-import ./player { board, click_at, grips_drawn, open_level }
+import ./player { board, click_at, grips_drawn, open_level, tab_stop }
 
 test "the wave is above a twig that it passes over, and below one that it passes under" {
   expect wave([Pass { other: 1, is_over: true }, Pass { other: 2, is_over: false }])
@@ -52,10 +52,10 @@ type Step = enter_crossings | hover_last | hover_away | choose_another | turn_aw
 
 fn take_step(tab: BrowserTab, step: Step) {
   match step {
-    :enter_crossings => tab.press_in(css(".tab-stop[aria-label^='Twig 4,']"), "enter")
+    :enter_crossings => tab.press_in(tab_stop(4), "enter")
     :hover_last => tab.point_at(css(".passes"), 280.0, 40.0)
     :hover_away => tab.hover("How to play")
-    :choose_another => tab.focus(css(".tab-stop[aria-label^='Twig 1,']"))
+    :choose_another => tab.focus(tab_stop(1))
     :turn_away => for _ in 0..2 { tab.press("e") }
     :tap_floor => {
       tab.finger_down(board(), -250.0, -250.0)

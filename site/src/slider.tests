@@ -1,7 +1,7 @@
 import test_tabs { BrowserTab, css, open_tab }
 import ./place { Place }
 import ./player {
-  board, choose, grips_drawn, lift, open_own, passes_of, report, ring_drawn, shape_of,
+  board, choose, grips_drawn, lift, open_own, passes_of, report, ring_drawn, shape_of, tally,
 }
 import ./samples { own_basket }
 
@@ -73,7 +73,7 @@ test "the board and tally follow a drag, and one that returns to its start chang
   tab = open_at_second_twig()
   hold(tab, :length)
   point_to(tab, :length, 110)
-  expect tab.texts(css(".tally strong")) == ["0 held", "3 slipping", "3 loose", "0 spare"]
+  expect tally(tab) == ["0 held", "3 slipping", "3 loose", "0 spare"]
   expect grips_drawn(tab) == [0, 3, 3, 0] and readings(tab)[0] == 110
   point_to(tab, :length, 440)
   tab.pointer_up()

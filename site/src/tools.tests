@@ -1,21 +1,14 @@
-import test_tabs { BrowserTab, css, open_tab }
+import test_tabs { css, open_tab }
 import ./design { Design }
-import ./link { fragment_for }
+import ./link
 import ./player {
-  choose, click_at, drag, go_to_own, grips_drawn, lift, open_level, open_own, passes_of, report,
-  shape_of,
+  choose, click_at, copy_link, drag, expect_twigs, go_to_own, grips_drawn, lift, link_to,
+  open_fresh, open_level, open_own, passes_of, report, shape_of,
 }
-import ./samples { own_basket, starting_twigs, woven }
-import ./sharing { copy_link }
+import ./samples { basket_poses, own_basket, own_nest, own_star, upright, woven }
 import ./twig
 
 with test_tabs
-
-fn open_fresh() -> BrowserTab {
-  tab = open_level(1)
-  go_to_own(tab)
-  tab
-}
 
 test "the puzzles have no tools" {
   tab = open_level(3)
@@ -67,8 +60,7 @@ test "the basket slips once its first twig is removed, and Undo numbers it as be
 }
 
 test "three twigs through one point stay in order when another is removed, and after a reload" {
-  star = woven(starting_twigs([(450, 0, 90), (0, 0, 0), (0, 0, 60), (0, 0, 120)]))
-  tab = open_own(Design { nest: star, ring: 60 })
+  tab = open_own(own_star())
   renumbered = [2, 3, 4].map(twig => {
     passes_of(tab, twig).join(", ").replace("2", "1").replace("3", "2").replace("4", "3")
   })
@@ -81,7 +73,7 @@ test "three twigs through one point stay in order when another is removed, and a
 }
 
 test "a new twig lies on top of whatever is across the door" {
-  tab = open_own(Design { nest: woven(starting_twigs([(300, -50, 0), (300, 50, 0)])), ring: 60 })
+  tab = open_own(own_nest([(300, -50, 0), (300, 50, 0)]))
   tab.click("Add a twig")
   expect passes_of(tab, 3) == ["over twig 1", "over twig 2"]
 }
@@ -118,23 +110,6 @@ test "the keyboard reaches the tools from any twig, which stays chosen" {
   expect tab.is_focused("Add a twig") and tab.is_visible("Twig 2 is spare")
   for key in ["tab", "enter"] { tab.press(key) }
   expect grips_drawn(tab) == [0, 0, 1, 4] and shape_of(tab, 1) == third
-}
-
-// Just these twigs are drawn, in the starting shape. Their ends may be out by a twig's offset.
-fn expect_twigs(tab: BrowserTab, poses: [(Int, Int, Int)]) {
-  expect grips_drawn(tab).sum() == poses.size
-  for id, twig in starting_twigs(poses) {
-    drawn = shape_of(tab, id).split(' ').list().filter_map(word => word.to_float())
-    (butt, tip) = (twig.arc().butt(), twig.arc().tip())
-    expect drawn[0].is_near(butt.x, 0.2) and drawn[1].is_near(butt.y, 0.2)
-    expect drawn[drawn.size - 2].is_near(tip.x, 0.2) and drawn[drawn.size - 1].is_near(tip.y, 0.2)
-  }
-}
-
-fn upright(middles: [Int]) -> List<(Int, Int, Int)> { middles.map(x => (x, 0, 90)) }
-
-fn link_to(poses: [(Int, Int, Int)]) -> Text {
-  "/#{fragment_for(Design { nest: woven(starting_twigs(poses)), ring: 60 })}"
 }
 
 const starting_row = upright([386, 418, 450, 482, 514, 546])
@@ -190,15 +165,14 @@ test "a drag leaves a gap, and the next Add closes it without the dragged twig" 
 
 test "a basket takes no part in the row" {
   tab = open_own(own_basket())
-  basket = [(-60, 0, 90), (0, 0, 90), (60, 0, 90), (0, -60, 0), (0, 0, 0), (0, 60, 0)]
   for _ in 0..2 { tab.click("Add a twig") }
-  expect_twigs(tab, basket + upright([450, 482]))
+  expect_twigs(tab, basket_poses + upright([450, 482]))
   expect grips_drawn(tab) == [6, 0, 0, 2]
 }
 
 test "a link's twigs lie as they were sent until an Add, and Undo puts them back" {
   sent = [(520, 20, 90), (400, -30, 100)]
-  tab = open_tab(link_to(sent))
+  tab = open_tab(link_to(own_nest(sent)))
   expect_twigs(tab, sent)
   tab.click("Add a twig")
   expect_twigs(tab, upright([434, 466, 498]))
@@ -208,7 +182,7 @@ test "a link's twigs lie as they were sent until an Add, and Undo puts them back
 
 test "a twig that Remove sets free joins the row, and one Undo weaves it back in" {
   sent = [(560, 20, 90), (360, 0, 90), (250, 0, 0)]
-  tab = open_tab(link_to(sent))
+  tab = open_tab(link_to(own_nest(sent)))
   choose(tab, 3)
   tab.click("Remove")
   expect_twigs(tab, upright([450, 482]))
@@ -218,14 +192,14 @@ test "a twig that Remove sets free joins the row, and one Undo weaves it back in
 }
 
 test "a spare twig isn't lined up across a twig that reaches onto the door" {
-  tab = open_tab(link_to([(230, 0, 0), (560, 0, 90), (580, 0, 90)]))
+  tab = open_tab(link_to(own_nest([(230, 0, 0), (560, 0, 90), (580, 0, 90)])))
   tab.click("Add a twig")
   expect_twigs(tab, [(230, 0, 0), (560, 0, 90), (466, 0, 90), (498, 0, 90)])
   expect grips_drawn(tab) == [0, 0, 1, 3]
 }
 
 test "keys, sliders, a lift, keeping a link and a reload line nothing up" {
-  tab = open_tab(link_to([(520, 20, 90), (400, -30, 100)]))
+  tab = open_tab(link_to(own_nest([(520, 20, 90), (400, -30, 100)])))
   tab.set_frame_rate(10)
   tab.press_in("Twig 1, spare", "right")
   for slider in ["Length", "Bend", "Ring"] {
@@ -276,7 +250,7 @@ test "twigs that are added across a twig on the door each land where they can be
 }
 
 test "a new twig whose place is taken goes to the nearest free one, and to the right in a tie" {
-  tab = open_tab(link_to([(290, 0, 0)]))
+  tab = open_tab(link_to(own_nest([(290, 0, 0)])))
   for _ in 0..4 { tab.click("Add a twig") }
   expect_twigs(tab, [(290, 0, 0)] + upright([466, 476, 456, 486]))
   for number in 2..=5 { expect passes_of(tab, number) == ["over twig 1"] }
@@ -284,7 +258,7 @@ test "a new twig whose place is taken goes to the nearest free one, and to the r
 
 test "an Add doesn't line a spare twig up on one that has to stay" {
   before = [(186, 0, 0)] + upright([418, 450, 482, 514, 546])
-  tab = open_tab(link_to(before))
+  tab = open_tab(link_to(own_nest(before)))
   tab.click("Add a twig")
   expect_twigs(tab, before + upright([556]))
   expect grips_drawn(tab) == [0, 0, 1, 6] and tab.is_visible("6 spare")
@@ -292,7 +266,7 @@ test "an Add doesn't line a spare twig up on one that has to stay" {
 
 test "a Remove doesn't line a spare twig up on one that has to stay" {
   rest = [(186, 0, 0)] + upright([418, 450, 482, 514, 546, 578])
-  tab = open_tab(link_to(rest + upright([-100])))
+  tab = open_tab(link_to(own_nest(rest + upright([-100]))))
   choose(tab, 8)
   tab.click("Remove")
   expect_twigs(tab, rest)

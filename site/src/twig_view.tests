@@ -1,10 +1,11 @@
+import ./player { ends_of }
 import ./samples { scatter }
 import ./twig { Pose }
 
 // The x at which a path starts, and the x at which it ends.
 fn span_of(path: Str) -> (F64, F64) {
-  numbers = path.split(' ').list().filter_map(word => word.to_float())
-  (numbers[0].round(), numbers[numbers.size - 2].round())
+  (start, end) = ends_of(path)
+  (start.x.round(), end.x.round())
 }
 
 // Both twigs reach from x = -165 to 165. The first runs to the right, and the second to the left.
