@@ -1,3 +1,5 @@
+import test_tabs
+import ./player { board, has_tip_at, open_fresh }
 import ./samples { across, down, woven }
 import ./twig { Bend, Heading, Length, Pose }
 
@@ -74,4 +76,19 @@ test "any twig turns from anywhere within reach of a handle" (length: Length, be
       expect pose_after_drag(twig, from, from.turned_right(), reach, 0) == twig.turned(90).pose
     }
   }
+}
+
+test "on a phone, a finger that lands 6 pixels from a short twig's middle slides it"
+    with test_tabs {
+  tab = open_fresh()
+  tab.resize(390, 800)
+  tab.click("Add a twig")
+  tab.press_in("Length", "home")
+
+  // The picture is turned, so the twig's middle is at (0, 562) in it, and a pixel is 1.9 units.
+  aside = each(-11.5, 11.5)
+  tab.finger_down(board(), aside, 562.0)
+  tab.finger_move(board(), aside, 162.0)
+  tab.finger_up()
+  expect has_tip_at(tab, 6, 155.5, 49.4)
 }
