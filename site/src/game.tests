@@ -33,37 +33,38 @@ test "the nest that Start over replaced is let go once the nest is changed again
   expect tab.is_visible("1 flipped so far") and grips_drawn(tab)[0] == 0 and tab.is_disabled("Undo")
 }
 
-type Step = left | right | start_over | undo | redo | lift | other_level | reload | other_tab
+data Version<T> { nest: T, is_start_over: Bool = false }
 
-// Only the third level's first twig moves, so its tip tells one nest from another. A nest of one's
-// own is told by its twigs' lengths and its ring.
-data Version {
-  tip: F64 = 347.0,
-  lengths: List<Int> = [440, 440, 440, 440, 440, 440],
-  ring: Int = 60,
-  is_start_over: Bool = false,
-}
+// The nests that Undo and Redo go between, and which of them is showing. T is as much as a test
+// needs to tell one nest from another.
+data Timeline<T> { versions: List<Version<T>>, now: Int = 0 }
 
-// The nests that Undo and Redo go between, and which of them is showing.
-data Timeline { versions: List<Version> = [Version {}], now: Int = 0 }
+fn timeline_from<T>(take nest: T) -> Timeline<T> { Timeline { versions: [Version { nest }] } }
 
-fn Timeline.tip(self) -> F64 { @versions[@now].tip }
+fn Timeline.shown(self) -> read T { @versions[@now].nest }
 
-fn Timeline.add(edit self, version: Version) {
+fn Timeline.add(edit self, take nest: T, is_start_over: Bool = false) {
   @versions.truncate(@now + 1)
-  @versions.push(version)
+  @versions.push(Version { nest, is_start_over })
   @now += 1
 }
 
 // Only a Start over can still be undone when the player comes back.
 fn Timeline.leave(edit self) {
   earliest = if @versions[@now].is_start_over { @now - 1 } else { @now }
-  self = Timeline { versions: @versions[earliest..@now + 1], now: @now - earliest }
+  @versions.truncate(@now + 1)
+  @versions.remove_range(0, earliest)
+  @now -= earliest
 }
+
+type Step = left | right | start_over | undo | redo | lift | other_level | reload | other_tab
+
+// Only the third level's first twig moves, so the x of its tip tells one nest from another.
+const starting_tip = 347.0
 
 test "whatever the player does, Undo and Redo agree with a plain list of nests" {
   set_time_limit(120s)
-  var rng = random.new(each(1, 2, 3)), model = Timeline {}
+  var rng = random.new(each(1, 2, 3)), model = timeline_from(starting_tip)
   tab = open_level(3)
   for _ in 0..70 {
     step = Step.all[rng.below(Step.all.size)]
@@ -71,11 +72,11 @@ test "whatever the player does, Undo and Redo agree with a plain list of nests" 
       :left | :right => {
         tab.press_in(tab_stop(1), step.name)
         tab.press_in("Lift the nest", "escape")
-        model.add(Version { tip: model.tip() + (if step == :left { -10.0 } else { 10.0 }) })
+        model.add(model.shown() + (if step == :left { -10.0 } else { 10.0 }))
       }
-      :start_over => if model.tip() != 347.0 {
+      :start_over => if model.shown() != starting_tip {
         tab.click("Start over")
-        model.add(Version { is_start_over: true })
+        model.add(starting_tip, is_start_over: true)
       }
       :undo => {
         tab.press_in("Lift the nest", "ctrl+z")
@@ -97,16 +98,16 @@ test "whatever the player does, Undo and Redo agree with a plain list of nests" 
         tab.reload()
         model.leave()
       }
-      :other_tab => if model.tip() != 347.0 {
+      :other_tab => if model.shown() != starting_tip {
         other = open_tab("/")
         other.click("Start over")
         other.close()
-        model.add(Version { is_start_over: true })
+        model.add(starting_tip, is_start_over: true)
         model.leave()
       }
     }
 
-    expect has_tip_at(tab, 0, model.tip(), 219.0)
+    expect has_tip_at(tab, 0, model.shown(), 219.0)
     expect tab.is_enabled("Undo") == (model.now > 0)
     expect tab.is_enabled("Redo") == (model.now < model.versions.size - 1)
   }
@@ -125,20 +126,21 @@ type OwnStep =
   | browse
   | keep
 
+// A nest of one's own is told by its twigs' lengths and its ring.
+data OwnNest { lengths: List<Int> = [440, 440, 440, 440, 440, 440], ring: Int = 60 }
+
 // Keeping a link counts as a Start over, and neither is a step if it changes nothing.
-fn Timeline.replace(edit self, lengths: List<Int>, ring: Int) {
-  if (lengths, ring) != (@versions[@now].lengths, @versions[@now].ring) {
-    @add(Version { lengths, ring, is_start_over: true })
-  }
+fn replace_nest(edit model: Timeline<OwnNest>, nest: OwnNest) {
+  if nest != model.shown() { model.add(nest, is_start_over: true) }
 }
 
 test "Undo and Redo agree with a plain list of one's own nests too, whatever links are opened" {
   set_time_limit(120s)
-  var rng = random.new(each(1, 2, 3)), model = Timeline {}
-  (start, link) = (Version {}, link_to(own_basket(ring: 70)))
+  var rng = random.new(each(1, 2, 3)), model = timeline_from(OwnNest {})
+  link = link_to(own_basket(ring: 70))
   tab = open_fresh()
   for _ in 0..40 {
-    var next = Version { ..model.versions[model.now], is_start_over: false }
+    var next = copy model.shown()
     twig = rng.below(max(next.lengths.size, 1))
     match OwnStep.all[rng.below(OwnStep.all.size)] {
       :add | :remove | :shorten if next.lengths.is_empty() => {}
@@ -167,7 +169,7 @@ test "Undo and Redo agree with a plain list of one's own nests too, whatever lin
       }
       :start_over => {
         if tab.is_enabled("Start over") { tab.click("Start over") }
-        model.replace(start.lengths, start.ring)
+        replace_nest(edit model, OwnNest {})
       }
       :undo => {
         tab.press("ctrl+z")
@@ -186,7 +188,7 @@ test "Undo and Redo agree with a plain list of one's own nests too, whatever lin
         other.press_in("Ring", "right")
         other.close()
         next.ring += 1
-        model = Timeline { versions: [next] }
+        model = timeline_from(next)
       }
       :browse => {
         tab.visit(link)
@@ -197,12 +199,12 @@ test "Undo and Redo agree with a plain list of one's own nests too, whatever lin
         tab.visit(link)
         tab.click("Keep as my own")
         model.leave()
-        model.replace(start.lengths, 70)
+        replace_nest(edit model, OwnNest { ring: 70 })
       }
     }
 
     tab.focus("Lift the nest")
-    now = model.versions[model.now]
+    now = model.shown()
     expect grips_drawn(tab).sum() == now.lengths.size and ring_drawn(tab) == now.ring
     if now.lengths.get(twig) is some(length) {
       player.choose(tab, twig + 1)
