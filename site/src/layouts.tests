@@ -32,3 +32,10 @@ test "the second level forgives a twig that's only roughly in place" {
   nest.flip(crossings_along(nest.crossings(), 5).filter(found => found.pair.has(1))[0].pair)
   expect Trial.of(nest, F64(Level.missing.ring)).egg_test.verdict == :safe
 }
+
+test "a puzzle's spare twigs start where saved nests have them" {
+  (level, first, apart, last) =
+    each((Level.willow, 460, 25, 585), (Level.kindling, 331, 23, 584), (Level.clutch, 380, 16, 588))
+  middles = starting_nest(level).twigs.map(twig => twig.pose.x)
+  expect middles == List.filled_by(level.twigs, at => first + apart * at) and middles.last() == last
+}

@@ -330,3 +330,28 @@ test "an own nest that can't be read opens at its start" {
   expect report(tab)[0] == "Your own nest" and grips_drawn(tab) == [0, 0, 0, 6]
   expect player.ring_drawn(tab) == 60 and tab.count(css(".level-egg.built")) == 9
 }
+
+test "work on one's own nest and on a puzzle each outlast the other's, and a reload" {
+  tab = open_level(1)
+  mend_first_nest(tab)
+  player.go_to_own(tab)
+  drag(tab, (418.0, 0.0), (0.0, 0.0))
+  tab.reload()
+  go_to_level(tab, 1)
+  expect grips_drawn(tab) == [6, 0, 0, 0]
+  tab.click("Start over")
+  player.go_to_own(tab)
+  expect grips_drawn(tab) == [0, 0, 1, 5]
+}
+
+test "a save that has a nest of one's own, and the one that it replaced, goes on opening" {
+  tab = open_with(
+    `{"level":"missing","awards":[["crossing","egg"]],"is_at_own":true,"own":{"ring":70,"twigs":[{"grain":3,"length":300,"bend":20,"pose":{"x":0,"y":0,"heading":0},"raised":[1]},{"grain":0,"length":200,"bend":50,"pose":{"x":0,"y":0,"heading":90},"raised":[]}]},"own_replaced":{"ring":40,"twigs":[]}}`
+  )
+  expect report(tab)[0] == "Your own nest" and player.ring_drawn(tab) == 70
+  expect grips_drawn(tab) == [0, 0, 2, 0] and player.passes_of(tab, 1) == ["over twig 2"]
+  expect first_egg(tab) == "One wrong crossing, built"
+  tab.click("Undo")
+  expect grips_drawn(tab) == [0, 0, 0, 0] and player.ring_drawn(tab) == 40
+  expect tab.is_disabled("Undo")
+}

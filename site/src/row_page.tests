@@ -3,15 +3,15 @@ import test_tabs { open_tab }
 import ./design { Design }
 import ./link
 import ./player {
-  choose, copy_link, drag, expect_twigs, grips_drawn, lift, link_to, open_fresh, open_own,
-  passes_of,
+  choose, copy_link, drag, expect_drawn, expect_twigs, grips_drawn, lift, link_to, open_fresh,
+  open_own, passes_of, tally,
 }
-import ./samples { basket_poses, own_basket, own_nest, upright, woven }
-import ./twig
+import ./samples {
+  basket_poses, own_basket, own_nest, starting_row, starting_twigs, upright, woven,
+}
+import ./twig { Pose, Twig }
 
 with test_tabs
-
-const starting_row = upright([386, 418, 450, 482, 514, 546])
 
 test "a new twig joins the end of the row, in one step for Undo and Redo" {
   tab = open_fresh()
@@ -133,7 +133,7 @@ test "the longest chain of twigs in one another's way moves whole, or not at all
       == if is_jammed {
         design.nest.twigs[id].pose
       } else {
-        twig.Pose { x: 336 + 13 * id, y: 0, heading: 90 }
+        Pose { x: 336 + 13 * id, y: 0, heading: 90 }
       }
   }
 }
@@ -169,4 +169,19 @@ test "a Remove doesn't line a spare twig up on one that has to stay" {
   choose(tab, 8)
   tab.click("Remove")
   expect_twigs(tab, rest)
+}
+
+test "copies of a bent twig land across the straighter ones, which then stay where they are" {
+  tab = open_fresh()
+  choose(tab, 1)
+  tab.type("Bend", "120")
+  for spare in ["4 spare", "3 spare", "1 spare"] {
+    tab.click("Add a twig")
+    expect tally(tab)[3] == spare
+  }
+
+  expect grips_drawn(tab).sum() == 9
+  for id, twig in starting_twigs(upright([418, 450, 434, 466, 498, 530, 562, 540, 514])) {
+    expect_drawn(tab, id, Twig { ..twig, bend: if id is 1..=5 { 30 } else { 120 } })
+  }
 }

@@ -30,6 +30,8 @@ pub fn starting_twigs(poses: [(Int, Int, Int)]) -> List<Twig> {
 // Poses that are turned as the row's are, at each x.
 pub fn upright(middles: [Int]) -> List<(Int, Int, Int)> { middles.map(x => (x, 0, 90)) }
 
+pub const starting_row = upright([386, 418, 450, 482, 514, 546])
+
 // A nest of one's own, in which those twigs are woven.
 pub fn own_nest(poses: [(Int, Int, Int)], ring: Ring = 60) -> Design {
   Design { nest: woven(starting_twigs(poses)), ring }

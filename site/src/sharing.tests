@@ -60,6 +60,16 @@ test "Start over or a reload gives the link's nest again" {
   expect grips_drawn(tab) == [6, 0, 0, 0] and ring_drawn(tab) == 70
 }
 
+test "going to the same link again without a reload leaves the changed nest" {
+  tab = open_tab(link_to(own_basket()))
+  choose(tab, 1)
+  tab.click("Remove")
+  tab.visit(link_to(own_basket()))
+  expect grips_drawn(tab) == [0, 2, 3, 0] and tab.is_enabled("Undo")
+  tab.reload()
+  expect grips_drawn(tab) == [6, 0, 0, 0]
+}
+
 test "another tab's work doesn't disturb a shared nest, and is there afterward" {
   (tab, other) = (open_tab(basket_link()), open_level(1))
   tab.click("Add a twig")

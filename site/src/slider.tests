@@ -1,9 +1,12 @@
 import test_tabs { BrowserTab, css, open_tab }
+import ./layouts { starting_twig }
 import ./place { Place }
 import ./player {
-  board, choose, grips_drawn, lift, open_own, passes_of, report, ring_drawn, shape_of, tally,
+  board, choose, drag, expect_drawn, expect_twigs, grips_drawn, lift, open_fresh, open_own,
+  passes_of, report, ring_drawn, shape_of, tally,
 }
-import ./samples { own_basket }
+import ./samples { own_basket, starting_row }
+import ./twig { Pose, Twig }
 
 with test_tabs
 
@@ -133,6 +136,38 @@ test "a finger on the board doesn't take a slider's twig from it" {
   expect tab.is_visible("Twig 2 is held") and readings(tab)[0] == 300
 }
 
+test "a finger on a second slider is ignored" {
+  tab = open_at_second_twig()
+  tab.finger_down("Length", thumb_at(tab, :length, 440), 16.0)
+  tab.finger_move("Length", thumb_at(tab, :length, 300), 16.0)
+  tab.finger_down("Ring", thumb_at(tab, :ring, 60), 16.0, finger: 2)
+  tab.finger_move("Ring", thumb_at(tab, :ring, 150), 16.0, finger: 2)
+  expect readings(tab) == [300, 30, 60]
+  tab.finger_up(finger: 2)
+  expect readings(tab) == [300, 30, 60]
+  tab.finger_up()
+  expect readings(tab) == [300, 30, 60]
+  tab.click("Undo")
+  expect readings(tab) == [440, 30, 60] and tab.is_disabled("Undo")
+}
+
+test "a finger on a slider ends another's drag of a twig" {
+  tab = open_fresh()
+  tab.finger_down(board(), 418.0, 0.0)
+  tab.finger_move(board(), 0.0, 0.0)
+  expect grips_drawn(tab) == [0, 0, 1, 5]
+  tab.finger_down("Ring", thumb_at(tab, :ring, 60), 16.0, finger: 2)
+  tab.finger_move("Ring", thumb_at(tab, :ring, 150), 16.0, finger: 2)
+  expect_twigs(tab, starting_row)
+  tab.finger_move(board(), 50.0, 0.0)
+  expect_twigs(tab, starting_row)
+  for finger in [1, 2] { tab.finger_up(finger: finger) }
+  expect_twigs(tab, starting_row)
+  expect ring_drawn(tab) == 150
+  tab.click("Undo")
+  expect ring_drawn(tab) == 60 and tab.is_disabled("Undo")
+}
+
 test "a run of keys on a slider is one step, and doesn't slide the twig" {
   tab = open_at_second_twig()
   before = shape_of(tab, 1)
@@ -147,6 +182,21 @@ test "a run of keys on a slider is one step, and doesn't slide the twig" {
   }
 
   expect readings(tab) == [440, 30, 60] and tab.is_disabled("Undo")
+}
+
+test "keys on a slider and keys that turn its twig make separate runs" {
+  tab = open_fresh()
+  drag(tab, (418.0, 0.0), (0.0, 0.0))
+  tab.focus("Length")
+  for key in ["left", "left", "e", "e", "left", "left"] { tab.press(key) }
+  for (length, heading) in [(436, 110), (438, 110), (438, 90), (440, 90)] {
+    expect readings(tab)[0] == length
+    expect_drawn(tab, 1, Twig { ..starting_twig, length, pose: Pose { x: 0, y: 0, heading } })
+    tab.click("Undo")
+  }
+
+  expect_twigs(tab, starting_row)
+  expect tab.is_disabled("Undo")
 }
 
 test "whatever comes between two runs of keys makes them two steps" {
