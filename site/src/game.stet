@@ -33,14 +33,14 @@ var draft = progress.draft_of(@place)
 var history = history_behind(@draft)
 live settled = @draft.design.nest
 
-// If the latest change was a key's nudge, this is its twig. A run of those is undone as one.
-var nudged: Int? = none
+// Keys that follow one another on one twig, or on one slider, are undone as one step.
+type Run = on_twig(Int) | on_slider(Slider)
+
+// This is none unless a key made the latest change.
+var run_of_keys: Run? = none
 
 // A run ends when its twig is let go, as a drag does, so Undo can return to where it was left.
-tested claim if @nudged is some(twig) { @chosen == twig }
-
-// If the latest change was a key's on a slider, this is that slider. Those are undone as one too.
-var keyed: Slider? = none
+tested claim if @run_of_keys is some(:on_twig(twig)) { @chosen == twig }
 
 // So whatever the tools make can be saved and shared.
 tested claim if @place.has_tools() { @draft.design.is_within_limits() }
@@ -113,7 +113,7 @@ pub fn flip(pair: Pair) {
 
 pub fn choose(twig: Int?) {
   if twig != @chosen {
-    end_run()
+    end_run_of_keys()
     @sliding = none
   }
 
@@ -124,8 +124,7 @@ pub fn nudge(by: Vector, degrees: Int) {
   twig = @chosen else return
   pose = @settled.twigs[twig].slid(by).turned(degrees).pose
   if pose == @settled.twigs[twig].pose { return }
-  change(it => it.nest.move(twig, pose), is_new_step: @nudged != twig)
-  @nudged = twig
+  change(it => it.nest.move(twig, pose), run: :on_twig(twig))
 }
 
 pub fn add_twig() {
@@ -161,18 +160,14 @@ pub fn settle(slider: Slider, is_by_key: Bool = false) {
   if @sliding?.slider != slider { return }
   next = copy @adjusted
   if next == @draft.design { return let_go() }
-  change(it => it = next, is_new_step: not (is_by_key and @keyed == slider))
-  if is_by_key { @keyed = slider }
+  change(it => it = next, run: if is_by_key { Run.on_slider(slider) } else { none })
 }
 
 pub fn cancel_slide(slider: Slider) {
   if @sliding?.slider == slider { let_go() }
 }
 
-pub fn end_run() {
-  @nudged = none
-  @keyed = none
-}
+pub fn end_run_of_keys() { @run_of_keys = none }
 
 pub fn start_over() { replace_with(@place.start()) }
 
@@ -236,19 +231,22 @@ fn let_go() {
 
 pub fn stop_working() {
   let_go()
-  end_run()
+  end_run_of_keys()
   choose(none)
 }
 
-fn change(make_change: fn(edit Design), is_new_step: Bool = true, take replaced: Design? = none) {
+// This is a new step for Undo, unless it carries on the run of keys that's under way.
+fn change(make_change: fn(edit Design), run: Run? = none, take replaced: Design? = none) {
   claim lifting.put_down called
 
+  is_new_step = run is none or run != @run_of_keys
   interrupt()
   var next = Draft { design: @draft.design, replaced }
   make_change(edit next.design)
   if next.design == @draft.design { return }
   if is_new_step { @history.record(@draft) }
   step_to(next)
+  @run_of_keys = run
 }
 
 // Once twigs have come or gone, the chosen number may be another twig's, or nobody's.
@@ -262,5 +260,5 @@ fn step_to(take next: Draft) {
 fn interrupt() {
   lifting.put_down()
   let_go()
-  end_run()
+  end_run_of_keys()
 }

@@ -61,7 +61,7 @@ view SliderField(slider: Slider) {
       }
       on.blur={
         game.settle(slider)
-        game.end_run()
+        game.end_run_of_keys()
       }
     />
     <span class="reading">
