@@ -36,10 +36,10 @@ pub view Board() {
     on.pointerdown={press(event)}
     on.pointermove={
       if not event.touch { @hover = event }
-      game.drag(event.id, point_of(event))
+      game.move_pointer(event.id, point_of(event))
     }
-    on.pointerup={game.release(event.id)}
-    on.pointercancel={game.cancel(event.id)}
+    on.pointerup={game.release_pointer(event.id)}
+    on.pointercancel={game.cancel_pointer(event.id)}
     on.pointerleave={@hover = none}
   >
     <g class.upright={camera.is_upright}>
@@ -61,7 +61,7 @@ pub view Board() {
 fn press(event: PointerEvent) {
   if event.button != 0 { return }
   match lifting.scene {
-    none => game.press(event.id, point_of(event), reach_of(event))
+    none => game.press_pointer(event.id, point_of(event), reach_of(event))
     some(scene) => if scene.stage == :done { lifting.put_down() }
   }
 }
@@ -87,19 +87,15 @@ view NestOnFloor(hovered: Target?) {
   }
   for found in game.nest.crossings() {
     if (hovered == some(:crossing(found)) or game.pointed_out.has(found.pair))
-        and not is_dragging() {
+        and not game.is_dragging_a_twig {
       <circle class="halo" r="17" transform={paths.translate(found.point)}/>
     }
   }
   if game.chosen is some(id) { <Handles twig={game.nest.twigs[id]}/> }
 }
 
-fn is_dragging() -> Bool {
-  game.gesture is some(current) and current.dragged_to is not none
-}
-
 fn cursor(hovered: Target?) -> Literal {
-  if is_dragging() { return "grabbing" }
+  if game.is_dragging_a_twig { return "grabbing" }
   match hovered {
     some(:crossing(_)) => "pointer"
     some(:body(_)) => "move"

@@ -2,6 +2,7 @@
 import extra/undo { History }
 import ./crossing { Pair }
 import ./design { Design, most_twigs }
+import ./drag { Drag }
 import ./gesture { Gesture, target_at }
 import ./layouts { starting_twig }
 import ./lifting
@@ -16,11 +17,6 @@ import ./vector { Vector }
 
 pub var place = progress.last_place()
 pub var chosen: Int? = none
-pub var gesture: Gesture? = none
-
-// While a slider is being dragged, this is where it has got to.
-var sliding: Setting? = none
-
 pub var shows_holes = false
 pub var shows_hint = is_first_lesson()
 
@@ -32,6 +28,8 @@ pub var pointed_out = Set<Pair>()
 var draft = progress.draft_of(@place)
 var history = history_behind(@draft)
 live settled = @draft.design.nest
+
+var dragging: Drag? = none
 
 // Keys that follow one another on one twig, or on one slider, are undone as one step.
 type Run = on_twig(Int) | on_slider(Slider)
@@ -47,9 +45,10 @@ tested claim if @place.has_tools() { @draft.design.is_within_limits() }
 
 tested claim if @chosen is some(twig) { 0 <= twig < @settled.twigs.size }
 
-live adjusted = @sliding?.applied_to(@draft.design, @chosen) else @draft.design
-pub live nest = @gesture?.applied_to(@settled) else @adjusted.nest
-pub live ring = @adjusted.ring
+live shown = @dragging?.applied_to(@draft.design, @chosen) else @draft.design
+pub live nest = @shown.nest
+pub live ring = @shown.ring
+pub live is_dragging_a_twig = @dragging is some(:on_board(held)) and held.dragged_to is not none
 pub live grips = trial.grips(@nest)
 pub live can_undo = @history.can_undo()
 pub live can_redo = @history.can_redo()
@@ -114,7 +113,7 @@ pub fn flip(pair: Pair) {
 pub fn choose(twig: Int?) {
   if twig != @chosen {
     end_run_of_keys()
-    @sliding = none
+    if @dragging is some(:on_slider(_)) { @dragging = none }
   }
 
   @chosen = twig
@@ -144,27 +143,28 @@ pub fn remove_twig() {
   })
 }
 
-pub fn reading(slider: Slider) -> Int? { slider.reading(@adjusted, @chosen) }
+pub fn reading(slider: Slider) -> Int? { slider.reading(@shown, @chosen) }
 
-// This only shows the setting, until `settle`. A finger on a second slider is ignored.
-pub fn slide(setting: Setting) {
-  claim if @sliding != old @sliding { lifting.put_down called }
+// This only shows the setting, until the slider is released. It takes over from a drag on the
+// board, but a finger on a second slider is ignored.
+pub fn move_slider(setting: Setting) {
+  claim if @dragging != old @dragging { lifting.put_down called }
 
-  if @sliding is some(current) and current.slider != setting.slider { return }
+  if @dragging?.slider() is some(held) and held != setting.slider { return }
   lifting.put_down()
-  @gesture = none
-  @sliding = setting
+  @dragging = :on_slider(setting)
 }
 
-pub fn settle(slider: Slider, is_by_key: Bool = false) {
-  if @sliding?.slider != slider { return }
-  next = copy @adjusted
-  if next == @draft.design { return let_go() }
+pub fn release_slider(slider: Slider, is_by_key: Bool = false) {
+  if @dragging?.slider() != slider { return }
+  next = copy @shown
+  @dragging = none
+  if next == @draft.design { return }
   change(it => it = next, run: if is_by_key { Run.on_slider(slider) } else { none })
 }
 
-pub fn cancel_slide(slider: Slider) {
-  if @sliding?.slider == slider { let_go() }
+pub fn cancel_slider(slider: Slider) {
+  if @dragging?.slider() == slider { @dragging = none }
 }
 
 pub fn end_run_of_keys() { @run_of_keys = none }
@@ -191,27 +191,27 @@ pub fn redo() {
   step_to(later)
 }
 
-// A second finger is ignored.
-pub fn press(pointer: Int, point: Vector, reach: F64) {
-  if @sliding is not none or (@gesture is some(current) and current.pointer != pointer) { return }
-  let_go()
+// A second finger is ignored, whether the first is on the board or on a slider.
+pub fn press_pointer(pointer: Int, point: Vector, reach: F64) {
+  if @dragging is some(current) and current.pointer() != pointer { return }
   if target_at(@settled, @chosen, point, reach) is some(target) {
     twig = target.twig(@settled, @chosen)
     choose(twig)
-    @gesture = Gesture { pointer, target, twig, from: point, slack: reach / 2.0 }
+    @dragging = :on_board(Gesture { pointer, target, twig, from: point, slack: reach / 2.0 })
   } else {
     choose(none)
+    @dragging = none
   }
 }
 
-pub fn drag(pointer: Int, point: Vector) {
-  if edit @gesture is some(current) and current.pointer == pointer { current.follow(point) }
+pub fn move_pointer(pointer: Int, point: Vector) {
+  if edit @dragging is some(:on_board(held)) and held.pointer == pointer { held.follow(point) }
 }
 
-pub fn release(pointer: Int) {
-  ended = @gesture else return
+pub fn release_pointer(pointer: Int) {
+  some(:on_board(ended)) = @dragging else return
   if ended.pointer != pointer { return }
-  let_go()
+  @dragging = none
   if ended.dragged_to is not none {
     change(it => it.nest = ended.applied_to(it.nest))
     sound.clatter(ended.twig)
@@ -220,17 +220,12 @@ pub fn release(pointer: Int) {
   }
 }
 
-pub fn cancel(pointer: Int) {
-  if @gesture?.pointer == pointer { let_go() }
-}
-
-fn let_go() {
-  @gesture = none
-  @sliding = none
+pub fn cancel_pointer(pointer: Int) {
+  if @dragging?.pointer() == pointer { @dragging = none }
 }
 
 pub fn stop_working() {
-  let_go()
+  @dragging = none
   end_run_of_keys()
   choose(none)
 }
@@ -259,6 +254,6 @@ fn step_to(take next: Draft) {
 // Ends any lift, drag or run of keys, since the nest is about to change under it.
 fn interrupt() {
   lifting.put_down()
-  let_go()
+  @dragging = none
   end_run_of_keys()
 }

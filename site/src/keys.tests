@@ -113,6 +113,16 @@ test "a key that interrupts a drag puts the twig back" {
   expect has_tip_at(tab, 0, 347.0, 219.0) and tab.is_disabled("Undo")
 }
 
+test "a drag keeps its twig when the keyboard chooses another" {
+  tab = open_level(3)
+  press_at(tab, 366.0, 0.0)
+  tab.point_at(board(), 0.0, 0.0)
+  tab.focus("Twig 3, spare")
+  tab.point_at(board(), 20.0, 0.0)
+  tab.pointer_up()
+  expect has_tip_at(tab, 0, 1.0, 219.0) and tab.is_visible("Twig 3 is spare")
+}
+
 test "a drag is one step, and starting over can be undone" {
   tab = open_level(3)
   expect tab.is_disabled("Start over")

@@ -136,6 +136,14 @@ test "a finger on the board doesn't take a slider's twig from it" {
   expect tab.is_visible("Twig 2 is held") and readings(tab)[0] == 300
 }
 
+test "a slider's drag isn't carried over to another twig that the keyboard chooses" {
+  tab = open_at_second_twig()
+  tab.finger_down("Length", thumb_at(tab, :length, 440), 16.0)
+  tab.finger_move("Length", thumb_at(tab, :length, 300), 16.0)
+  tab.focus("Twig 3, held")
+  expect tab.is_visible("Twig 3 is held") and readings(tab)[0] == 440
+}
+
 test "a finger on a second slider is ignored" {
   tab = open_at_second_twig()
   tab.finger_down("Length", thumb_at(tab, :length, 440), 16.0)

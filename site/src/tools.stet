@@ -49,18 +49,18 @@ view SliderField(slider: Slider) {
         @is_by_key = false
         @notch = slider.notch(@position, event.width)
       }
-      on.input={slide(Setting { slider, value: @notch?.caught(value) else value })}
-      on.change={game.settle(slider, is_by_key: @is_by_key)}
+      on.input={move_in_sight(Setting { slider, value: @notch?.caught(value) else value })}
+      on.change={game.release_slider(slider, is_by_key: @is_by_key)}
       on.pointerup={
         @notch = none
-        game.settle(slider)
+        game.release_slider(slider)
       }
       on.pointercancel={
         @notch = none
-        game.cancel_slide(slider)
+        game.cancel_slider(slider)
       }
       on.blur={
-        game.settle(slider)
+        game.release_slider(slider)
         game.end_run_of_keys()
       }
     />
@@ -71,8 +71,8 @@ view SliderField(slider: Slider) {
 }
 
 // The page may be scrolled so that the slider shows and the twig doesn't.
-fn slide(setting: Setting) {
-  game.slide(setting)
+fn move_in_sight(setting: Setting) {
+  game.move_slider(setting)
   Window.scroll_into_view("bench")
 }
 
