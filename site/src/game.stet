@@ -79,8 +79,8 @@ pub fn catch_up() {
 fn load() {
   claim lifting.put_down called
 
-  interrupt()
-  stop_working()
+  lifting.put_down()
+  let_go()
   @draft = progress.draft_of(@place)
   @history = history_behind(@draft)
 }
@@ -117,6 +117,13 @@ pub fn choose(twig: Int?) {
   }
 
   @chosen = twig
+}
+
+// Afterward no twig is chosen, and no drag or run of keys is under way, even on the ring.
+pub fn let_go() {
+  @chosen = none
+  @dragging = none
+  @run_of_keys = none
 }
 
 pub fn nudge(by: Vector, degrees: Int) {
@@ -176,19 +183,22 @@ fn replace_with(design: Design) { change(it => it = design, replaced: copy @draf
 pub fn undo() {
   claim lifting.put_down called
 
-  interrupt()
-  var earlier = copy @draft
-  @history.undo(edit earlier)
-  step_to(earlier)
+  retrace(:back)
 }
 
 pub fn redo() {
   claim lifting.put_down called
 
-  interrupt()
-  var later = copy @draft
-  @history.redo(edit later)
-  step_to(later)
+  retrace(:forward)
+}
+
+type Way = back | forward
+
+fn retrace(way: Way) {
+  end_lift_drag_and_run()
+  var next = copy @draft
+  if way == :back { @history.undo(edit next) } else { @history.redo(edit next) }
+  step_to(next)
 }
 
 // A second finger is ignored, whether the first is on the board or on a slider.
@@ -224,18 +234,12 @@ pub fn cancel_pointer(pointer: Int) {
   if @dragging?.pointer() == pointer { @dragging = none }
 }
 
-pub fn stop_working() {
-  @dragging = none
-  end_run_of_keys()
-  choose(none)
-}
-
 // This is a new step for Undo, unless it carries on the run of keys that's under way.
 fn change(make_change: fn(edit Design), run: Run? = none, take replaced: Design? = none) {
   claim lifting.put_down called
 
   is_new_step = run is none or run != @run_of_keys
-  interrupt()
+  end_lift_drag_and_run()
   var next = Draft { design: @draft.design, replaced }
   make_change(edit next.design)
   if next.design == @draft.design { return }
@@ -251,9 +255,9 @@ fn step_to(take next: Draft) {
   progress.save_draft(@place, @draft)
 }
 
-// Ends any lift, drag or run of keys, since the nest is about to change under it.
-fn interrupt() {
+// The nest is about to change under them. The chosen twig stays chosen.
+fn end_lift_drag_and_run() {
   lifting.put_down()
   @dragging = none
-  end_run_of_keys()
+  @run_of_keys = none
 }

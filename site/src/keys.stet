@@ -47,7 +47,7 @@ pub fn press(event: KeyEvent) {
   match pressed {
     :slide(x, y) => game.nudge(camera.on_the_floor(Vector { x, y }), 0)
     :turn(degrees) => game.nudge(Vector {}, degrees)
-    :let_go => game.stop_working()
+    :let_go => game.let_go()
     :lift => if not event.repeat { lifting.lift_or_put_down() }
     :undo => game.undo()
     :redo => game.redo()

@@ -33,7 +33,7 @@ tested claim if @scene is some(now) {
 pub action lift() {
   skip if running
 
-  game.stop_working()
+  game.let_go()
   outcome = Trial.of(game.nest, F64(game.ring))
   earned = award_here(outcome.egg_test.verdict)
   is_safe = outcome.egg_test.verdict == :safe
