@@ -1,4 +1,4 @@
-// What the sliders measure, and what setting one does to a design.
+// What the sliders measure, how one is worked, and what setting it does to a design.
 import ./design { Design }
 
 pub table Slider | label: Str | least: Int | most: Int {
@@ -23,8 +23,26 @@ pub fn Slider.notch(self, start: Int, track_pixels: F64) -> Notch {
   Notch { start, slack: (F64(@most - @least) / track_pixels).floor().to_int_clamped() }
 }
 
-pub fn Notch.caught(self, value: Int) -> Int {
-  if (value - @start).abs() <= @slack { @start } else { value }
+// What's working a slider, which is neither of these for a screen reader. Only a pointer has a
+// notch, so a key is never caught by one, even if the slider didn't hear the last drag end.
+pub type Hand = neither | keys | pointer(Notch)
+
+// The value that the slider takes when the browser gives it this one.
+pub fn Hand.caught(self, value: Int) -> Int {
+  if self is :pointer(notch) and (value - notch.start).abs() <= notch.slack {
+    notch.start
+  } else {
+    value
+  }
+}
+
+// Any other key, such as one that turns the twig, leaves a drag alone.
+pub fn Hand.press_key(edit self, is_slider_key: Bool) {
+  if is_slider_key { self = :keys } else if self == :keys { self = :neither }
+}
+
+pub fn Hand.lift_pointer(edit self) {
+  if self is :pointer(_) { self = :neither }
 }
 
 pub data Setting { slider: Slider, value: Int } where slider.least <= value <= slider.most

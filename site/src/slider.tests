@@ -301,6 +301,18 @@ test "on a phone, a drag that ends within a pixel of its start has returned to i
   expect readings(tab)[0] == 441
 }
 
+// A screen reader sets a slider with no key and no pointer, as `type` does.
+test "a value that's set after a drag isn't caught by where that drag began" {
+  tab = open_at_second_twig()
+  tab.resize(360, 740)
+  tab.focus("Length")
+  tab.finger_down("Length", thumb_at(tab, :length, 440), 16.0)
+  tab.finger_move("Length", thumb_at(tab, :length, 300), 16.0)
+  if each(false, true) { tab.cancel_touch() } else { tab.finger_up() }
+  tab.type("Length", "441")
+  expect readings(tab)[0] == 441
+}
+
 test "Length's keys work after Escape cancels a drag that's let go off the track" {
   (width, height) = each((1366, 650), (1280, 620))
   tab = open_own(Place.own.start())

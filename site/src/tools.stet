@@ -1,7 +1,7 @@
 // The tools for building a nest of one's own, which the puzzles don't have.
 import icons { Icon }
 import ./game
-import ./slider { Notch, Setting, Slider }
+import ./slider { Hand, Setting, Slider }
 
 // A slider that has the focus keeps these, which would otherwise slide the twig.
 const slider_keys: List<Text> = [
@@ -24,8 +24,7 @@ pub view Tools() {
 
 // A browser sends `change` after each key, and at the end of a drag unless it's back at its start.
 view SliderField(slider: Slider) {
-  var is_by_key = false
-  var notch: Notch? = none
+  var hand = Hand.neither
   live reading = game.reading(slider)
   live position = @reading else slider.least
 
@@ -39,24 +38,19 @@ view SliderField(slider: Slider) {
       disabled={@reading is none}
       value={@position}
       on.keydown={
-        @is_by_key = slider_keys.has(event.key)
-        if @is_by_key {
-          event.stop_propagation()
-          @notch = none  // A slider that's disabled during a drag doesn't hear it end.
-        }
+        is_slider_key = slider_keys.has(event.key)
+        if is_slider_key { event.stop_propagation() }
+        @hand.press_key(is_slider_key)
       }
-      on.pointerdown={
-        @is_by_key = false
-        @notch = slider.notch(@position, event.width)
-      }
-      on.input={move_in_sight(Setting { slider, value: @notch?.caught(value) else value })}
-      on.change={game.release_slider(slider, is_by_key: @is_by_key)}
+      on.pointerdown={@hand = :pointer(slider.notch(@position, event.width))}
+      on.input={move_in_sight(Setting { slider, value: @hand.caught(value) })}
+      on.change={game.release_slider(slider, is_by_key: @hand == :keys)}
       on.pointerup={
-        @notch = none
+        @hand.lift_pointer()
         game.release_slider(slider)
       }
       on.pointercancel={
-        @notch = none
+        @hand.lift_pointer()
         game.cancel_slider(slider)
       }
       on.blur={
