@@ -9,7 +9,7 @@ import ./keys
 import ./level { Level }
 import ./panel { Panel }
 import ./place { places }
-import ./progress
+import ./saving
 import ./sharing { BrowserCopier, Copier }
 import ./toolbar { Toolbar }
 import ./tools { Tools }
@@ -56,7 +56,7 @@ view LevelTabs() {
 }
 
 view LevelEgg(level: Level) {
-  live best = progress.best_award(level)
+  live best = saving.best_award(level)
   live label = match @best {
     :nothing => "{level.title}"
     :egg => "{level.title}, built"

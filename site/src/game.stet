@@ -1,21 +1,21 @@
 // Where the player is, the nest that's there, and what they're doing to it.
-import extra/undo { History }
 import ./crossing { Pair }
 import ./design { Design, most_twigs }
+import ./draft { Draft }
 import ./drag { Drag }
 import ./gesture { Gesture, target_at }
 import ./layouts { starting_twig }
 import ./lifting
 import ./place { Place }
-import ./progress { Draft }
 import ./row { add_to_row, line_up }
+import ./saving
 import ./sharing
 import ./slider { Setting, Slider }
 import ./sound
 import ./trial
 import ./vector { Vector }
 
-pub var place = progress.last_place()
+pub var place = saving.last_place()
 pub var chosen: Int? = none
 pub var shows_holes = false
 pub var shows_hint = is_first_lesson()
@@ -25,8 +25,8 @@ pub var pointed_out = Set<Pair>()
 
 // A drag doesn't touch this until it's let go, so one that's interrupted leaves no trace. Each
 // function that changes it claims to put down any lift, whose result would be out of date.
-var draft = progress.draft_of(@place)
-var history = history_behind(@draft)
+var draft = saving.draft_of(@place)
+var history = @draft.history_behind()
 live settled = @draft.design.nest
 
 var dragging: Drag? = none
@@ -59,7 +59,7 @@ pub fn open(next: Place) {
   if next == @place { return }
   @place = next
   @shows_hint = is_first_lesson()
-  progress.save_place(next)
+  saving.save_place(next)
   if next is not :shared(_) { sharing.forget_link() }
   load()
 }
@@ -73,7 +73,7 @@ pub fn keep_as_own() {
 
 // Another tab has saved something, which may be a change to this nest.
 pub fn catch_up() {
-  if @place is not :shared(_) and progress.draft_of(@place) != @draft { load() }
+  if @place is not :shared(_) and saving.draft_of(@place) != @draft { load() }
 }
 
 fn load() {
@@ -81,15 +81,8 @@ fn load() {
 
   lifting.put_down()
   let_go()
-  @draft = progress.draft_of(@place)
-  @history = history_behind(@draft)
-}
-
-// Only a step that replaced the whole nest outlasts a change of place or a reload.
-fn history_behind(loaded: Draft) -> History<Draft> {
-  var steps = History<Draft>.new()
-  if loaded.replaced is some(earlier) { steps.record(Draft { design: earlier }) }
-  steps
+  @draft = saving.draft_of(@place)
+  @history = @draft.history_behind()
 }
 
 pub fn show_holes(is_on: Bool) { @shows_holes = is_on }
@@ -98,7 +91,7 @@ pub fn show_hint(is_on: Bool) { @shows_hint = is_on }
 
 // A newcomer is shown where to click.
 fn is_first_lesson() -> Bool {
-  @place == :puzzle(:crossing) and progress.best_award(:crossing) == :nothing
+  @place == :puzzle(:crossing) and saving.best_award(:crossing) == :nothing
 }
 
 pub fn point_out(pair: Pair) { @pointed_out.add(pair) }
@@ -252,7 +245,7 @@ fn change(make_change: fn(edit Design), run: Run? = none, take replaced: Design?
 fn step_to(take next: Draft) {
   if next.design.nest.twigs.size != @settled.twigs.size { choose(none) }
   @draft = next
-  progress.save_draft(@place, @draft)
+  saving.save_draft(@place, @draft)
 }
 
 // The nest is about to change under them. The chosen twig stays chosen.

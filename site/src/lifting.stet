@@ -2,7 +2,7 @@
 import ./award { Award, award_for }
 import ./egg { Verdict }
 import ./game
-import ./progress
+import ./saving
 import ./sound
 import ./trial { Trial }
 
@@ -50,7 +50,7 @@ pub action lift() {
     enter(:lining)
     await sleep(1s)
     enter(:laying)
-    if game.place is :puzzle(level) { progress.save_award(level, earned) }
+    if game.place is :puzzle(level) { saving.save_award(level, earned) }
     if not is_safe { sound.splat(1.3) }
     await sleep(2s)
 

@@ -4,7 +4,7 @@ import ./award { spent }
 import ./game
 import ./level { Level }
 import ./lifting { Scene }
-import ./progress
+import ./saving
 import ./sharing { Sharing }
 import ./side_view { SideView }
 import ./trial { Grip }
@@ -68,7 +68,7 @@ view Report(scene: Scene) {
 }
 
 view Farewell() {
-  live awards = Level.all.map(level => progress.best_award(level))
+  live awards = Level.all.map(level => saving.best_award(level))
 
   if not @awards.has(:nothing) {
     <p>

@@ -161,3 +161,9 @@ pub fn copy_link(tab: BrowserTab) -> Text {
   expect link.starts_with("http") and tab.is_visible("Link copied.")
   address_in(link)
 }
+
+// The challenge on the card, and what has been spent of it.
+pub fn feather_line(tab: BrowserTab) -> List<Text> { tab.texts(css(".feather :is(strong, small)")) }
+
+// What the first puzzle's tab says of its award.
+pub fn first_egg(tab: BrowserTab) -> Text { tab.name_of(css(".level-egg", text: "1")) }

@@ -7,7 +7,7 @@ import widgets/toasts
 import ./design { Design }
 import ./game
 import ./link { design_in, fragment_for }
-import ./progress
+import ./saving
 
 var is_refused = false
 
@@ -26,7 +26,7 @@ task follow_the_address {
     forget_link()
   }
 
-  if game.place is :shared(_) { game.open(progress.last_place()) }
+  if game.place is :shared(_) { game.open(saving.last_place()) }
 }
 
 // A link may be opened in a background tab, so this stays until it's dismissed or no longer true.
