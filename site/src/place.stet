@@ -17,6 +17,19 @@ pub fn Place.level(self) -> Level? {
   if self is :puzzle(level) { level } else { none }
 }
 
+// The places that are saved. A shared nest isn't among them, so there's no way to write one down.
+pub type SavedPlace = puzzle(Level) | own
+
+pub fn Place.as_saved(self) -> SavedPlace? {
+  claim (result is none) == (self is :shared(_))
+
+  match self {
+    :puzzle(level) => SavedPlace.puzzle(level)
+    :own => SavedPlace.own
+    :shared(_) => none
+  }
+}
+
 pub fn Place.has_tools(self) -> Bool { self is not :puzzle(_) }
 
 pub fn Place.next(self) -> Place? {

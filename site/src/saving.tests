@@ -5,6 +5,7 @@ import ./player {
   drag, feather_line, first_egg, flip_needlessly, go_to_level, grips_drawn, has_tip_at, lift,
   mend_first_nest, open_level, open_with, report,
 }
+import ./progress { SavedNest }
 import ./samples
 import ./trial { Trial }
 import ./twig { Pose, Twig }
