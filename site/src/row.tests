@@ -1,22 +1,16 @@
 import random
 import ./design { Design }
-import ./layouts { own_starting_nest, starting_twig }
+import ./layouts { starting_twig }
+import ./row_landing { is_taken }
+import ./row_places { row_of }
 import ./samples { across, down, weave_among, woven }
 import ./trial { grips }
-import ./twig { Bend, Length }
+import ./twig { Bend, Length, Pose }
 import ./vector { Vector }
 
 fn middles(nest: Nest) -> List<Int> { nest.twigs.map(twig => twig.pose.x) }
 
-fn row_of(count: Int) -> List<Int> { List.filled_by(count, at => place_in_row(at, count).x) }
-
 fn bowed(x: Int, y: Int = 0) -> Twig { Twig { ..down(x, y), bend: 120 } }
-
-expect row_of(1) == [466] and row_of(2) == [450, 482]
-expect row_of(6) == middles(own_starting_nest())
-expect row_of(8) == [354, 386, 418, 450, 482, 514, 546, 578]
-expect row_of(9) == [354, 382, 410, 438, 466, 494, 522, 550, 578]
-expect row_of(20) == List.filled_by(20, at => 342 + 13 * at)
 
 test "twigs that lie across one another's places all move at once" {
   var nest = woven([down(484), down(448)].map(twig => twig.turned(5)))
@@ -49,12 +43,6 @@ test "a place is taken by a middle that's under 10 units from it, in any directi
   var nest = woven([across(y, x: x), down(x + 40)])
   add_to_row(edit nest, starting_twig)
   expect nest.twigs[2].pose == Pose { x: lands_at, y: 0, heading: 90 }
-}
-
-test "a new twig goes no further out than 589, and past the hinge if the door is full" {
-  (count, lands_at) = each((7, 456), (19, 228))
-  taken = List.filled_by(count, at => down(580 - 19 * at))
-  expect nearest_free(place_in_row(19, 20), taken).x == lands_at
 }
 
 test "twigs that were stacked already hold up no others" {
