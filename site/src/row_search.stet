@@ -35,27 +35,18 @@ spec fn Row.twig_after(self, movers: Set<Int>, id: Int) -> Twig {
   if movers.has(id) { @wanted[id] } else { @nest.twigs[id] }
 }
 
-// Once these twigs have moved, there's a crossing here that a spare twig is part of.
-spec fn Row.is_tangled(self, movers: Set<Int>, pair: Pair) -> Bool {
-  0 <= pair.first < @wanted.size
-    and 0 <= pair.second < @wanted.size
-    and (@spare.has(pair.first) or @spare.has(pair.second))
-    and @twig_after(movers, pair.first).arc().crossed_by(@twig_after(movers, pair.second).arc())
-      is not none
-}
-
-// Once these twigs have moved, the pair's first lies somewhere new, and too near to its second.
-spec fn Row.is_crowded(self, movers: Set<Int>, pair: Pair) -> Bool {
-  0 <= pair.first < @wanted.size
-    and 0 <= pair.second < @wanted.size
-    and @twig_after(movers, pair.first) != @nest.twigs[pair.first]
-    and are_too_near(@twig_after(movers, pair.first).pose, @twig_after(movers, pair.second).pose)
+// Whether this pair is a reason that the movers can't move. Afterward it would be a crossing that a
+// spare twig is part of, or its first twig would lie somewhere new, and too near to its second.
+spec fn Row.clashes(self, movers: Set<Int>, pair: Pair) -> Bool {
+  if not (0 <= pair.first < @wanted.size and 0 <= pair.second < @wanted.size) { return false }
+  (first, second) = (@twig_after(movers, pair.first), @twig_after(movers, pair.second))
+  has_a_spare = @spare.has(pair.first) or @spare.has(pair.second)
+  (has_a_spare and first.arc().crossed_by(second.arc()) is not none)
+    or (first != @nest.twigs[pair.first] and are_too_near(first.pose, second.pose))
 }
 
 spec fn Row.can_move(self, movers: Set<Int>) -> Bool {
-  every pair: Pair {
-    not @is_tangled(movers, pair) and not @is_crowded(movers, pair)
-  }
+  every pair: Pair { not @clashes(movers, pair) }
 }
 
 spec fn includes(larger: Set<Int>, smaller: Set<Int>) -> Bool {
@@ -91,14 +82,14 @@ pub fn Row.neatest(self) -> Nest {
   movers = @movers()
   prove every first in 0..@wanted.size {
     every second in 0..@wanted.size {
-      first == second or not @is_crowded(movers, Pair { first, second })
+      first == second or not @clashes(movers, Pair { first, second })
     }
   }
 
   @after_moving(movers)
 }
 
-// Each spare twig in turn takes its place, unless that would leave a new crossing or hide a twig.
+// Each spare twig in turn takes its place, unless that would leave a clash.
 fn Row.movers(self) -> Set<Int> {
   claim @can_move(result)
 
@@ -127,7 +118,7 @@ fn Row.movers(self) -> Set<Int> {
 }
 
 // Adds a twig to the movers, with any that have to move out of its way, or out of theirs. This is
-// none if two of them would still cross, or be too near.
+// none if two of them would still clash.
 fn Row.make_way(self, take movers: Set<Int>, twig: Int) -> Set<Int>? {
   claim if result is some(more) {
     @can_move(more) and includes(more, old movers) and more.has(twig)
@@ -149,33 +140,25 @@ fn Row.make_way(self, take movers: Set<Int>, twig: Int) -> Set<Int>? {
       }
     }
 
-    pair = @new_crossing(movers) else @new_crowding(movers) else return movers
+    pair = @find_clash(movers) else return movers
     if movers.has(pair.first) and movers.has(pair.second) { return none }
     movers.add(pair.first)
     movers.add(pair.second)
   }
 }
 
-fn Row.new_crossing(self, movers: Set<Int>) -> Pair? {
-  claim if result is some(pair) { @is_tangled(movers, pair) }
-  claim if result is none {
-    every pair: Pair { not @is_tangled(movers, pair) }
+fn Row.find_clash(self, movers: Set<Int>) -> Pair? {
+  claim if result is some(pair) { @clashes(movers, pair) } else { @can_move(movers) }
+
+  after = @after_moving(movers)
+  crossed = after.crossings().map(found => found.pair)
+  if crossed.first_where(pair => @spare.has(pair.first) or @spare.has(pair.second)) is some(pair) {
+    return pair
   }
 
-  pairs = @after_moving(movers).crossings().map(found => found.pair)
-  pairs.first_where(pair => @spare.has(pair.first) or @spare.has(pair.second))
-}
-
-fn Row.new_crowding(self, movers: Set<Int>) -> Pair? {
-  claim if result is some(pair) { @is_crowded(movers, pair) }
-  claim if result is none {
-    every pair: Pair { not @is_crowded(movers, pair) }
-  }
-
-  twigs = @after_moving(movers).twigs
-  for first, twig in twigs {
+  for first, twig in after.twigs {
     if twig == @nest.twigs[first] { continue }
-    if twigs.first_where(other => other.id != first and are_too_near(twig.pose, other.pose))
+    if after.twigs.first_where(other => other.id != first and are_too_near(twig.pose, other.pose))
         is some(other) {
       return Pair { first, second: other.id }
     }
