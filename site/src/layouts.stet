@@ -2,6 +2,7 @@
 import ./crossing { Pair, crossings_along }
 import ./level { Level }
 import ./nest { Nest }
+import ./row_places { place_in_row }
 import ./twig { Pose, Twig, door_edge, hinge }
 
 // A twig's x, y and heading, and whether it goes over or under at each crossing along it.
@@ -67,7 +68,7 @@ fn laid_by_the_wren(level: Level) -> List<Laid> {
 pub fn starting_nest(level: Level) -> Nest {
   laid = laid_by_the_wren(level)
   twigs = laid.map(((x, y, heading, _)) => cut_twig(level, Pose { x, y, heading }))
-    + on_the_door(cut_twig(level, upright), level.twigs - laid.size)
+    + on_the_door(level, level.twigs - laid.size)
 
   var nest = Nest(twigs, [])
   crossings = nest.crossings()
@@ -88,15 +89,20 @@ const upright = Pose { x: 0, y: 0, heading: 90 }
 
 pub const starting_twig = Twig { id: 0, length: 440, bend: 30, pose: upright }
 
-pub fn own_starting_nest() -> Nest { Nest(on_the_door(starting_twig, 6), []) }
+pub fn own_starting_nest() -> Nest {
+  Nest(List.filled_by(6, at => Twig { ..starting_twig, pose: place_in_row(at, 6) }), [])
+}
 
-// Spare twigs lie side by side, like spoons, in the middle of the door.
-fn on_the_door(shape: Twig, count: Int) -> List<Twig> {
-  (corner, _) = Twig { ..shape, pose: upright }.bounds()
+// A puzzle's spare twigs lie side by side, like spoons, in the middle of the door. This isn't the
+// row that Add and Remove make, since it allows for how far the level's twigs bow. Its numbers
+// can't change, because saved nests hold them, and a twig that isn't where it starts counts as
+// moved.
+fn on_the_door(level: Level, count: Int) -> List<Twig> {
+  (corner, _) = cut_twig(level, upright).bounds()
   depth = (-corner.x).to_int_clamped()
   spacing = min(32, (door_edge - hinge - depth) / max(count, 1))
   first = (hinge + door_edge + depth - spacing * (count - 1)) / 2
-  List.filled_by(count, at => Twig { ..shape, pose: Pose { ..upright, x: first + spacing * at } })
+  List.filled_by(count, at => cut_twig(level, Pose { ..upright, x: first + spacing * at }))
 }
 
 // Where to lay twigs from the door.
