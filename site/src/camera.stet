@@ -2,11 +2,12 @@
 // so that the door hangs downward and the floor gets the whole width.
 import ./vector { Vector }
 
-const long_side = 1000.0
-const short_side = 700.0
+// The picture's size in the floor's units, before it's turned.
+pub const long_side = 1000.0
+pub const short_side = 700.0
 
 // The floor's middle is this far from the picture's top and left edges.
-const margin = 350.0
+pub const margin = 350.0
 
 // The style sheets switch to one column at the same size.
 const phone = "(max-width: 56rem) and (orientation: portrait)"

@@ -8,9 +8,7 @@
 
 .shine,
 .flecks,
-.underside,
-.lit,
-.cover {
+.underside {
   fill: none;
 }
 
@@ -45,28 +43,4 @@
 .underside {
   stroke: #17201f;
   stroke-width: 11;
-}
-
-.cover {
-  stroke: black;
-  stroke-width: 16;
-}
-
-.cover.soft {
-  stroke-width: 24;
-  stroke-opacity: 0.45;
-}
-
-.cover.faint {
-  stroke-width: 34;
-  stroke-opacity: 0.25;
-}
-
-.cover.close {
-  stroke-width: 11;
-}
-
-.lit {
-  stroke: white;
-  stroke-width: 16;
 }

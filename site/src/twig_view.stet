@@ -1,19 +1,11 @@
-import ./crossing { Crossing, crossings_along }
-import ./holding { Pass }
 import ./nest { Nest }
 import ./paths
 import ./trial { Grip }
 import ./twig { Twig }
-
-// A twig is shaded the most within this distance of one that lies on it.
-const deep_shadow = 12.0
+import ./twig_mask { TwigMask }
 
 // Draws some of a nest's twigs, woven together. No order of painting could show a weave, so each
-// twig has a mask that hides it wherever another is on top.
-//
-// In a crowd, that would hide them all. So the mask then lights the twig again wherever it lies on
-// another, and hides it there only under twigs that were painted before it. Later ones paint over
-// it. Of those that overlap, the first that lies on another is never hidden, so some bark shows.
+// twig has a mask that hides it under the others. The masks rely on being painted in number order.
 pub view WovenTwigs(nest: Nest, shown: [Twig], grips: [Grip]) {
   live crossings = nest.crossings().filter(found => {
     shown.has(nest.twigs[found.pair.first]) and shown.has(nest.twigs[found.pair.second])
@@ -21,74 +13,8 @@ pub view WovenTwigs(nest: Nest, shown: [Twig], grips: [Grip]) {
 
   <path class="underside" d={paths.center_lines(shown)}/>
   for twig in shown.sorted_by(it => it.id) {
-    <mask
-      id="under-{twig.id}"
-      maskUnits="userSpaceOnUse"
-      x="-350"
-      y="-350"
-      width="1000"
-      height="700"
-    >
-      <rect x="-350" y="-350" width="1000" height="700" fill="white"/>
-      <Covers d={covers(nest, @crossings, twig.id)}/>
-      <path class="lit" d={lit(nest, @crossings, twig.id)}/>
-      <path class="cover close" d={earlier_covers(nest, @crossings, twig.id)}/>
-    </mask>
+    <TwigMask nest={nest} crossings={@crossings} twig={twig.id}/>
     <g mask="url(#under-{twig.id})"><TwigShape twig={twig} grip={grips[twig.id]}/></g>
-  }
-}
-
-// The wider strokes fade the lower twig into its dark underside, which looks like a shadow.
-view Covers(d: Str) {
-  <path class="cover faint" d={d}/>
-  <path class="cover soft" d={d}/>
-  <path class="cover solid" d={d}/>
-}
-
-// The parts of other twigs that lie on this one.
-fn covers(nest: Nest, crossings: [Crossing], twig: Int) -> Text {
-  parts(nest, crossings, twig, pass => not pass.is_over)
-}
-
-fn earlier_covers(nest: Nest, crossings: [Crossing], twig: Int) -> Text {
-  parts(nest, crossings, twig, pass => not pass.is_over and pass.other < twig)
-}
-
-// The parts of other twigs that this one lies on, and its own stretches between two twigs that lie
-// so close together on it that their shadows would meet.
-fn lit(nest: Nest, crossings: [Crossing], twig: Int) -> Text {
-  var path = parts(nest, crossings, twig, pass => pass.is_over)
-  line = nest.twigs[twig].arc()
-  under = crossings_along(crossings, twig).filter(found => nest.top(found.pair) != twig)
-  for at in 1..under.size {
-    (from, to) = (under[at - 1].along(twig), under[at].along(twig))
-    tops = under[at - 1..at + 1].map(found => nest.twigs[nest.top(found.pair)].arc())
-    if tops.all(top => top.distance_to(line.point_at((from + to) / 2.0)) < deep_shadow) {
-      path.add(" {paths.stretch(line, from, to)}")
-    }
-  }
-
-  path
-}
-
-// The parts of other twigs that this one passes in a certain way.
-fn parts(nest: Nest, crossings: [Crossing], twig: Int, is_wanted: fn(Pass) -> Bool) -> Text {
-  crossings
-    .filter(found => found.pair.has(twig) and is_wanted(nest.pass(twig, found.pair)))
-    .map(found => part(nest, crossings, found, found.pair.other(twig)))
-    .join(" ")
-}
-
-// If two twigs cross twice, each crossing decides for the half that's nearer to it.
-fn part(nest: Nest, crossings: [Crossing], found: Crossing, twig: Int) -> Text {
-  line = nest.twigs[twig].arc()
-  twin = crossings.first_where(other => other.pair == found.pair.reversed())
-    else return paths.center_line(line)
-  between = (found.along(twig) + twin.along(twig)) / 2.0
-  if found.along(twig) < between {
-    paths.stretch(line, -line.half_length, between)
-  } else {
-    paths.stretch(line, between, line.half_length)
   }
 }
 
