@@ -61,6 +61,16 @@ pub fn Gesture.follow(edit self, point: Vector) {
   if @dragged_to is not none or point.distance_to(@from) > @slack { @dragged_to = point }
 }
 
+// Whether the drag turns its twig, or else slides it. A crossing is on two twigs, so only once one
+// has been taken can we ask whether the press was at an end of it.
+fn Gesture.turns(self, held: Twig) -> Bool {
+  match @target {
+    :body(_) => false
+    :end(_) => true
+    :crossing(_) => is_at_an_end(held, @from)
+  }
+}
+
 // The nest as the drag would leave it. This always starts from the nest as it was at the press, so
 // a twig that's pulled out and brought back without letting go is still woven in.
 pub fn Gesture.applied_to(self, take nest: Nest) -> Nest {
@@ -86,7 +96,7 @@ pub fn Gesture.applied_to(self, take nest: Nest) -> Nest {
 
   to = @dragged_to else return nest
   held = nest.twigs[@twig]
-  moved = if @target is :end(_) or is_at_an_end(held, @from) {
+  moved = if @turns(held) {
     turn = (to - held.pose.middle()).degrees() - (@from - held.pose.middle()).degrees()
     held.turned(turn.round().to_int_clamped(-360, 360))
   } else {
