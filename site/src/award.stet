@@ -23,11 +23,11 @@ pub fn award_for(level: Level, nest: Nest, verdict: Verdict) -> Award {
   claim (result == :feather) == (verdict == :safe and meets_challenge(level, nest))
 
   if verdict != :safe { return :nothing }
-  if spent(level, nest) is some(count) and count <= level.challenge.limit() {
-    :feather
-  } else {
-    :egg
-  }
+  if is_within_challenge(level, nest) { :feather } else { :egg }
+}
+
+fn is_within_challenge(level: Level, nest: Nest) -> Bool {
+  spent(level, nest) is some(count) and count <= level.challenge.limit()
 }
 
 // This is asked all through a drag, so it only works out a lift if the challenge is met.
@@ -36,8 +36,7 @@ pub fn would_earn_feather(level: Level, nest: Nest) -> Bool {
     result == (award_for(level, nest, trial.egg_test.verdict) == :feather)
   }
 
-  award_for(level, nest, :safe) == :feather
-    and Trial.of(nest, F64(level.ring)).egg_test.verdict == :safe
+  is_within_challenge(level, nest) and Trial.of(nest, F64(level.ring)).egg_test.verdict == :safe
 }
 
 pub proof fn only_a_whole_nest_earns_an_award(level: Level, nest: Nest) {
