@@ -41,7 +41,7 @@ var run_of_keys: Run? = none
 tested claim if @run_of_keys is some(:on_twig(twig)) { @chosen == twig }
 
 // So whatever the tools make can be saved and shared.
-tested claim if @place.has_tools() { @draft.design.is_within_limits() }
+tested claim if @place.has_tools() { @draft.design.is_valid() }
 
 tested claim if @chosen is some(twig) { 0 <= twig < @settled.twigs.size }
 

@@ -19,7 +19,7 @@ fn sealed(body: [u8]) -> Text {
 }
 
 pub fn design_in(fragment: Str) -> Design? {
-  claim if result is some(design) { design.is_within_limits() }
+  claim if result is some(design) { design.is_valid() }
 
   whole = try codec.from_base64_exact(try fragment.strip_suffix(ending), codec.base64_url_safe)
   checksum = try whole.be32(0)
@@ -28,7 +28,7 @@ pub fn design_in(fragment: Str) -> Design? {
 }
 
 pub proof fn a_link_opens_what_was_copied(design: Design) {
-  require design.is_within_limits()
+  require design.is_valid()
   claim if fragment_for(design) returns fragment {
     if design_in(fragment) returns read { read is some(opened) and are_alike(opened, design) }
   }

@@ -43,7 +43,7 @@ fn raised_by(nest: Nest, first: Int) -> List<Number> {
 
 // This is none if two twigs have one grain, or a twig is raised over itself or one that's missing.
 pub fn Plan.restored(self) -> Design? {
-  claim if result is some(design) { design.is_within_limits() }
+  claim if result is some(design) { design.is_valid() }
 
   twigs = List.filled_by(@twigs.size, id => {
     PlannedTwig { grain, length, bend, pose, .. } = @twigs[id]
@@ -51,7 +51,7 @@ pub fn Plan.restored(self) -> Design? {
   })
 
   design = Design { nest: Nest.with_grains(twigs, try @raised_pairs()), ring: @ring }
-  if design.is_within_limits() { design } else { none }
+  if design.is_valid() { design } else { none }
 }
 
 fn Plan.raised_pairs(self) -> List<Pair>? {
@@ -86,7 +86,7 @@ pub spec fn are_alike(one: Design, another: Design) -> Bool {
 }
 
 pub proof fn a_design_is_restored_as_it_was(design: Design) {
-  require design.is_within_limits()
+  require design.is_valid()
   claim if Plan.of(design) returns plan {
     if plan.restored() returns read { read is some(again) and are_alike(again, design) }
   }

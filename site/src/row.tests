@@ -90,7 +90,7 @@ test "twenty twigs of any one shape each land in a place of their own, whatever 
     expect has_own_place(nest.twigs, nest.twigs.size - 1)
   }
 
-  expect Design { nest, ring: 60 }.is_within_limits()
+  expect Design { nest, ring: 60 }.is_valid()
 }
 
 test "twenty twigs of any one shape stay within the walls, and make a row unless they curl back" (
@@ -110,7 +110,7 @@ test "twenty twigs of any one shape stay within the walls, and make a row unless
     expect middles(nest) == row_of(20) and nest.crossings().is_empty()
   }
 
-  expect Design { nest, ring: 60 }.is_within_limits()
+  expect Design { nest, ring: 60 }.is_valid()
   for twig in nest.twigs {
     (low, high) = twig.bounds()
     expect low.x > -300.0 and high.x < 600.0 and low.y > -290.0 and high.y < 290.0
